@@ -10,6 +10,7 @@ pub const bearing_count = 240
 pub const depths_per_ridge = 8
 pub const depth_count = 32
 pub const eye_height = 1500
+const hollow_width = 2
 
 pub type Bearing = Int where 0 <= it < bearing_count
 pub type Depth = Int where 0 <= it < depth_count
@@ -49,6 +50,65 @@ pub fn Land.ground_seen(self, bearing: Bearing, slope: F64) -> Spot? {
   }
 
   none
+}
+
+// The height of the straight line from the eye to a point, where it passes over `nearer`, is
+// eye + (height - eye) * distance(nearer) / distance(depth). This compares the ground with that.
+spec fn blocks(land: Land, spot: Spot, height: Height, nearer: Depth) -> Bool {
+  ground = land.profiles[spot.bearing][nearer]
+  far = distance(spot.depth)
+  ground * far > eye_height * far + (height - eye_height) * distance(nearer)
+}
+
+// Whether the lookout has a line of sight to the point at this height over a spot.
+pub fn Land.can_see(self, spot: Spot, height: Height) -> Bool {
+  claim result == every nearer in 0..=spot.depth { not blocks(self, spot, height, nearer) }
+
+  for depth in 0..=spot.depth {
+    ground = @height(Spot { ..spot, depth })
+    if (ground - eye_height) * distance(spot.depth) > (height - eye_height) * distance(depth) {
+      return false
+    }
+  }
+
+  true
+}
+
+// Nothing that has come into sight goes out of it by rising straight up.
+pub proof fn rising_never_hides(land: Land, spot: Spot, low: Height, high: Height) {
+  require low <= high
+  claim if land.can_see(spot, low) { land.can_see(spot, high) }
+}
+
+// Nothing is seen through ground that stands higher than both it and the lookout.
+pub proof fn a_high_ridge_hides(land: Land, ridge: Spot, behind: Spot, height: Height) {
+  require ridge.bearing == behind.bearing, ridge.depth <= behind.depth
+  require land.height(ridge) > height, land.height(ridge) > eye_height
+  claim not land.can_see(behind, height)
+}
+
+// A hollow is low on its ridge, and is the lowest ground for some way to either side.
+pub fn Land.is_hollow(self, spot: Spot) -> Bool {
+  if not (1 <= spot.depth % depths_per_ridge <= 5) { return false }
+  if not (hollow_width <= spot.bearing < bearing_count - hollow_width) { return false }
+  for bearing in spot.bearing - hollow_width..=spot.bearing + hollow_width {
+    if @height(Spot { ..spot, bearing }) < @height(spot) { return false }
+  }
+
+  true
+}
+
+pub fn Land.hollows(self) -> List<Spot> {
+  claim every spot in result { @is_hollow(spot) }
+
+  var found = List<Spot>()
+  for bearing in 0..bearing_count {
+    for depth in 0..depth_count {
+      if @is_hollow(Spot { bearing, depth }) { found.push(Spot { bearing, depth }) }
+    }
+  }
+
+  found
 }
 
 // Every crest shows at least this far above the one in front, so that each ridge can be aimed at.
