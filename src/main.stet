@@ -3,11 +3,10 @@
 // The Morning After Lightning, a fire lookout game.
 import cli
 import io
-import random
 import screen_io { ScreenIo }
 import terminal
 import extra/term_ui as ui
-import ./land { Land }
+import ./game { Game }
 import ./view
 
 // The Morning After Lightning: tell smoke from mist, and send your scouts in time.
@@ -21,10 +20,10 @@ Options is cli.Cli { seed as "--seed N" }
 const time_to_stop = 5s
 
 // Takes over the terminal, runs the view until it ends, and then puts the terminal back.
-fn run_on_screen(edit land: Land) -> ui.Ending {
+fn run_on_screen(edit game: Game) -> ui.Ending {
   (ending, received) = terminal.full_screen(time_to_stop, screen => with ScreenIo = screen.io() {
-    ui.run(edit land, (edit draft, edit provider) => with ui.View = edit provider {
-      view.show(draft)
+    ui.run(edit game, (edit draft, edit provider) => with ui.View = edit provider {
+      view.show(edit draft)
     })
   })
 
@@ -35,9 +34,8 @@ fn run_on_screen(edit land: Land) -> ui.Ending {
 
 fn main() -> u8 {
   options = cli.read<Options>("lookout") catch e { return cli.report(e) }
-  var rng = random.new(options.seed else u32(Random.below(1_000_000)))
-  var land = Land.new(edit rng)
-  ending = run_on_screen(edit land) catch e {
+  var game = Game.new(options.seed else u32(Random.below(1_000_000)))
+  ending = run_on_screen(edit game) catch e {
     return io.report(1, "lookout: can't use the terminal: {e}")
   }
 

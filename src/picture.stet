@@ -1,4 +1,5 @@
 // A grid of colored characters, and where on it each bearing and slope falls.
+import shading
 import extra/tui { Frame, Style }
 import ./land { Bearing, bearing_count }
 
@@ -24,6 +25,19 @@ pub fn Rgb.color(self) -> tui.Color { :rgb(channel(@red), channel(@green), chann
 fn channel(level: F64) -> u8 { u8(level.to_int_clamped(0, 255)) }
 
 pub data Cell { glyph: Char = ' ', ink: Rgb, paper: Rgb }
+
+// A crest is drawn to an eighth of a row, with the nearer ridge in ink.
+pub const crest_glyphs = [' ', '▁', '▂', '▃', '▄', '▅', '▆', '▇']
+
+pub fn Cell.is_crest(self) -> Bool { @glyph is '▁'..='▇' }
+
+// The color that fills most of the cell.
+pub fn Cell.color(self) -> Rgb {
+  if @glyph is '▄'..='▇' { @ink } else { @paper }
+}
+
+// A number from 0 to 1 that looks random, and is the same in every frame.
+pub fn scatter(x: Int, y: Int) -> F64 { F64(shading.random(x * 1009 + y)) }
 
 // The slopes at the picture's top and bottom edges. A larger picture shows the same view.
 const top_slope = 110.0
@@ -54,6 +68,15 @@ pub fn Picture.bearing_at(self, column: Int) -> Bearing {
 // `row` counts down from the top edge, so 0.5 is the middle of the first row.
 pub fn Picture.slope_at(self, row: F64) -> F64 {
   top_slope + (bottom_slope - top_slope) * row / F64(@rows)
+}
+
+// The column and the row lie outside the picture for something that's out of view.
+pub fn Picture.column_of(self, bearing: F64) -> Int {
+  ((bearing + 0.5) * F64(@columns) / F64(bearing_count)).floor().to_int_clamped(-1, @columns)
+}
+
+pub fn Picture.row_of(self, slope: F64) -> Int {
+  ((top_slope - slope) * F64(@rows) / (top_slope - bottom_slope)).floor().to_int_clamped(-1, @rows)
 }
 
 pub fn Picture.draw(self, edit frame: Frame) {

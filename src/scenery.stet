@@ -1,10 +1,10 @@
 // Paints the sky and the ridges.
 import shading
-import ./land { Land, Ridge, Spot, depths_per_ridge }
-import ./picture { Cell, Picture, Rgb, rgb }
+import ./land { Bearing, Land, Ridge, Spot, depths_per_ridge }
+import ./picture { Cell, Picture, Rgb, crest_glyphs, rgb, scatter }
 
-// A crest is drawn to an eighth of a row.
-const crest_glyphs = [' ', '▁', '▂', '▃', '▄', '▅', '▆', '▇']
+// At night the light comes from a flash, with a brightness from 0 to 1, at some bearing.
+pub type Light = night(F64, Bearing) | day
 
 table forest_color(ridge: Ridge) -> Rgb {
   :cedar    => rgb(22.0, 58.0, 34.0)
@@ -21,17 +21,17 @@ table tree_glyphs(ridge: Ridge) -> [Char; 4] {
   :divide   => ['.', ' ', ' ', ' ']
 }
 
-pub fn paint(edit picture: Picture, land: Land) {
+pub fn paint(edit picture: Picture, land: Land, light: Light) {
   for column in 0..picture.columns {
     for row in 0..picture.rows {
-      picture.set(column, row, cell_at(picture, land, column, row))
+      picture.set(column, row, cell_at(picture, land, light, column, row))
     }
   }
 }
 
-fn cell_at(picture: Picture, land: Land, column: Int, row: Int) -> Cell {
+fn cell_at(picture: Picture, land: Land, light: Light, column: Int, row: Int) -> Cell {
   bearing = picture.bearing_at(column)
-  sky = sky_color(F64(row) / F64(picture.rows))
+  sky = sky_color(light, bearing, F64(row) / F64(picture.rows))
 
   // What each eighth of the cell shows, from the bottom up.
   seen = List.filled_by(8, eighth => {
@@ -40,24 +40,45 @@ fn cell_at(picture: Picture, land: Land, column: Int, row: Int) -> Cell {
 
   lowest = seen[0] else return Cell { ink: sky, paper: sky }
   filled = seen.count(spot => spot?.ridge() == lowest.ridge())
-  near = ground_color(seen[filled / 2] else lowest)
+  near = ground_color(light, seen[filled / 2] else lowest)
   if filled < 8 {
-    far = if seen[7] is some(spot) { ground_color(spot) } else { sky }
+    far = if seen[7] is some(spot) { ground_color(light, spot) } else { sky }
     return Cell { glyph: crest_glyphs[filled], ink: near, paper: far }
   }
 
-  pick = F64(shading.random(column * 1009 + row))
-  glyph = tree_glyphs(lowest.ridge())[(pick * 4.0).to_int_clamped(0, 3)]
+  glyph = tree_glyphs(lowest.ridge())[(scatter(column, row) * 4.0).to_int_clamped(0, 3)]
   Cell { glyph, ink: near.scaled(0.72), paper: near }
 }
 
 // `down` is 0 at the top of the picture, and 1 at the bottom.
-fn sky_color(down: F64) -> Rgb {
-  rgb(52.0, 96.0, 168.0).toward(rgb(132.0, 166.0, 204.0), down * 2.5)
+fn sky_color(light: Light, bearing: Bearing, down: F64) -> Rgb {
+  match light {
+    :night(brightness, source) => {
+      cloud = F64(shading.noise(shading.vec2(F32(bearing) / 22.0, F32(down) * 14.0)))
+      dark = rgb(12.0, 12.0, 28.0).toward(rgb(44.0, 42.0, 72.0), 0.4 * cloud + 1.6 * down)
+      dark.toward(
+        rgb(170.0, 160.0, 220.0),
+        glare(brightness, source, bearing) * (0.4 + 0.4 * cloud),
+      )
+    }
+    :day => rgb(52.0, 96.0, 168.0).toward(rgb(132.0, 166.0, 204.0), down * 2.5)
+  }
 }
 
 // The ground darkens from a crest down into its valley.
-fn ground_color(spot: Spot) -> Rgb {
+fn ground_color(light: Light, spot: Spot) -> Rgb {
   climbed = F64(spot.depth % depths_per_ridge) / F64(depths_per_ridge - 1)
-  forest_color(spot.ridge()).scaled(0.62 + 0.42 * climbed)
+  forest = forest_color(spot.ridge()).scaled(0.62 + 0.42 * climbed)
+  match light {
+    :night(brightness, source) => {
+      lit = forest.toward(rgb(110.0, 110.0, 190.0), 0.15)
+      lit.scaled(0.26 + 0.85 * glare(brightness, source, spot.bearing))
+    }
+    :day => forest
+  }
+}
+
+// A flash is brightest near its bolt.
+fn glare(brightness: F64, source: Bearing, bearing: Bearing) -> F64 {
+  brightness * (0.3 + 0.7 / (1.0 + (F64(bearing - source) / 40.0).powi(2)))
 }

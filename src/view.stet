@@ -1,13 +1,15 @@
 // What the screen shows, and what each key does.
 import extra/term_ui as ui
-import ./land { Land }
+import ./game { Game }
+import ./lightning
 import ./picture { Picture }
-import ./scenery
 
-pub fn show(land: Land) {
+// This runs again after every key or timer, so it changes the game only inside a handler.
+pub fn show(edit game: Game) {
+  if ui.every("beat", 100ms) { game.advance() }
   ui.canvas((edit frame) => {
     var picture = Picture.new(frame.columns, frame.rows)
-    scenery.paint(edit picture, land)
+    lightning.paint(edit picture, game.land, game.storm)
     picture.draw(edit frame)
   })
 

@@ -1,0 +1,33 @@
+import random
+import ./land { Spot }
+import ./storm { Strike }
+
+fn bolt_rows(picture: Picture) -> List<Int> {
+  var rows = List<Int>()
+  for row in 0..picture.rows {
+    for column in 0..picture.columns {
+      if picture.cell(column, row)?.glyph is some('\u{2572}' | '┃' | '\u{2571}' | '✶') {
+        rows.push(row)
+      }
+    }
+  }
+
+  rows
+}
+
+test "a bolt runs unbroken from the top, and has a star only if its foot is in sight" (
+  seed: u32,
+  spot: Spot,
+) {
+  var rng = random.new(seed)
+  country = Land.new(edit rng)
+  for (columns, rows) in [(40, 6), (80, 17), (200, 50)] {
+    var canvas = Picture.new(columns, rows)
+    paint_bolt(edit canvas, country, Flash { strike: Strike { spot, lingers: false }, age: 0 })
+    drawn = bolt_rows(canvas)
+    expect drawn.size >= 2 and drawn == List.filled_by(drawn.size, row => row)
+
+    foot = canvas.cell(canvas.column_of(F64(spot.bearing)), drawn.size - 1)?.glyph
+    expect foot == if country.can_see(spot, country.height(spot)) { '✶' } else { '┃' }
+  }
+}
