@@ -12,6 +12,10 @@ pub const depth_count = 32
 pub const eye_height = 1500
 const hollow_width = 2
 
+// The sun touches the highest peaks at 06:20, and reaches the deepest valleys at 09:20.
+const first_sun = 40
+const last_sun = 400
+
 pub type Bearing = Int where 0 <= it < bearing_count
 pub type Depth = Int where 0 <= it < depth_count
 pub type Height = Int where -10_000 <= it <= 10_000
@@ -85,6 +89,13 @@ pub proof fn a_high_ridge_hides(land: Land, ridge: Spot, behind: Spot, height: H
   require ridge.bearing == behind.bearing, ridge.depth <= behind.depth
   require land.height(ridge) > height, land.height(ridge) > eye_height
   claim not land.can_see(behind, height)
+}
+
+// The tick at which the sun, which rises behind the tower, has crept down to this ground.
+pub fn Land.sun_arrives(self, spot: Spot) -> Int {
+  claim first_sun <= result <= last_sun
+
+  (first_sun + (1900 - @height(spot)) / 4).clamp(first_sun, last_sun)
 }
 
 // A hollow is low on its ridge, and is the lowest ground for some way to either side.

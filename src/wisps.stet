@@ -1,0 +1,128 @@
+// Wisps of mist and smoke. A wisp is a string of puffs that leave one root for a while. Where a
+// puff is follows from the time alone, so any moment of the morning can be shown again.
+import random { Rng }
+import ./clock { Tick, noon }
+import ./land { Bearing, Height, Land, Spot, distance }
+import ./wind { Wind }
+
+pub type Kind = mist | smoke
+
+// Puffs leave the root from `from`, up to but not including `until`.
+pub data Wisp { kind: Kind, root: Spot, from: Tick, until: Tick }
+
+// How many ticks one wisp goes on rising, which is the same for mist as for smoke.
+pub fn draw_length(edit rng: Rng) -> Int {
+  claim 22 <= result <= 34
+
+  rng.between(22, 34)
+}
+
+// A puff that the lookout can see. Its density is a percentage. Only this module can make one, and
+// it doesn't say whether it's mist or smoke.
+pub type Puff { pub readonly spot: Spot, pub readonly height: Height, pub readonly density: Int }
+
+pub const puff_life = 56
+
+// Mist is gone this many ticks after the sun reaches its hollow.
+pub const burn_off = 40
+
+// Several puffs leave a root in each tick.
+const strand_count = 3
+type Strand = Int where 0 <= it < strand_count
+
+// Bearings in a radian.
+const bearings_per_radian = 115
+
+// Returns the puff that left the root at `born`, unless it's gone or the lookout can't see it.
+fn Wisp.puff(self, land: Land, wind: Wind, born: Tick, strand: Strand, now: Tick) -> Puff? {
+  claim if result is some(puff) { land.can_see(puff.spot, puff.height) }
+  claim if result is some(puff) {
+    spec carried = wind.speeds[born..now].sum() + eddy(@root, born, strand) * (now - born)
+    puff.spot.depth == @root.depth
+      and puff.spot.bearing == @root.bearing + carried * bearings_per_radian / distance(@root.depth)
+  }
+
+  claim if @kind is :mist and now >= land.sun_arrives(@root) + burn_off { result is none }
+
+  age = now - born
+  if not (@from <= born < @until and 0 <= age < puff_life) { return none }
+  density = (100 - age) * @strength(land, now) / burn_off
+  if density <= 0 { return none }
+
+  sideways = wind.drift(born, now) + eddy(@root, born, strand) * age
+  bearing = try Bearing.of(@root.bearing + sideways * bearings_per_radian / distance(@root.depth))
+  spot = Spot { bearing, depth: @root.depth }
+  height = land.height(@root) + age * lift(born)
+  if land.can_see(spot, height) { Puff { spot, height, density } } else { none }
+}
+
+// A puff of mist and a puff of smoke that leave one place together stay together.
+pub proof fn mist_and_smoke_move_alike(
+  land: Land,
+  wind: Wind,
+  mist: Wisp,
+  born: Tick,
+  strand: Strand,
+  now: Tick,
+) {
+  claim if mist.puff(land, wind, born, strand, now) is some(misty) {
+    Wisp { ..mist, kind: :smoke }.puff(land, wind, born, strand, now) is some(smoky)
+      and smoky.spot == misty.spot
+      and smoky.height == misty.height
+  }
+}
+
+// This falls from `burn_off` to 0 as the sun dries up mist. The sun does nothing to smoke.
+fn Wisp.strength(self, land: Land, now: Tick) -> Int {
+  match @kind {
+    :mist => burn_off - (now - land.sun_arrives(@root)).clamp(0, burn_off)
+    :smoke => burn_off
+  }
+}
+
+// Meters that a puff rises in a tick. Warmer air lifts it faster, so that later smoke may clear a
+// ridge that hid it at dawn.
+fn lift(born: Tick) -> Int { 6 + born / 120 }
+
+// A puff's own small wander, in meters a tick, which spreads a wisp as it rises.
+fn eddy(root: Spot, born: Tick, strand: Strand) -> Int {
+  claim -4 <= result <= 4
+
+  (root.bearing + born * 4 + strand * 3) % 9 - 4
+}
+
+// Returns the puffs of these wisps that the lookout can see.
+pub fn in_sight(wisps: [Wisp], land: Land, wind: Wind, now: Tick) -> List<Puff> {
+  claim every puff in result { land.can_see(puff.spot, puff.height) }
+
+  var puffs = List<Puff>()
+  for wisp in wisps {
+    for born in max(wisp.from, now - puff_life + 1)..min(wisp.until, now + 1) {
+      for strand in 0..strand_count {
+        if wisp.puff(land, wind, born, strand, now) is some(puff) { puffs.push(puff) }
+      }
+    }
+  }
+
+  puffs
+}
+
+// Returns a morning's mist. Each hollow gives up one wisp at most, at some time before the sun
+// reaches it. `share` is the part of the hollows that are damp, and those near `lures` always are.
+pub fn gather_mist(edit rng: Rng, land: Land, share: F64, lures: [Spot]) -> List<Wisp> {
+  claim every wisp in result { wisp.kind is :mist and land.is_hollow(wisp.root) }
+
+  var mist = List<Wisp>()
+  for root in land.hollows() {
+    is_lure =
+      lures.any(lure => lure.depth == root.depth and (lure.bearing - root.bearing).abs() <= 4)
+    if not (is_lure or rng.chance(share)) { continue }
+
+    // Some start before the morning does, so that the first light already finds them rising.
+    from = rng.between(-15, land.sun_arrives(root))
+    until = min(from + draw_length(edit rng), noon)
+    mist.push(Wisp { kind: :mist, root, from: max(from, 0), until })
+  }
+
+  mist
+}
