@@ -54,7 +54,7 @@ fn paint_bolt(edit picture: Picture, land: Land, flash: Flash) {
     jog = if 0 <= column + lean < picture.columns { lean } else { 0 }
     glyph = if row == foot and is_in_sight { '✶' } else { bolt_glyphs[jog + 1] }
     if edit picture.cell(column + jog, row) is some(cell) {
-      cell = Cell { glyph, ink, paper: cell.color().toward(ink, 0.15 + 0.3 * brightness(flash)) }
+      cell = Cell { glyph, ink, paper: cell.color().toward(ink, 0.1 + 0.12 * brightness(flash)) }
     }
 
     column += jog

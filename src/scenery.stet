@@ -1,10 +1,11 @@
 // Paints the sky and the ridges.
 import shading
+import ./clock { Tick }
 import ./land { Bearing, Land, Ridge, Spot, depths_per_ridge }
 import ./picture { Cell, Picture, Rgb, crest_glyphs, rgb, scatter }
 
 // At night the light comes from a flash, with a brightness from 0 to 1, at some bearing.
-pub type Light = night(F64, Bearing) | day
+pub type Light = night(F64, Bearing) | day(Tick)
 
 table forest_color(ridge: Ridge) -> Rgb {
   :cedar    => rgb(22.0, 58.0, 34.0)
@@ -40,9 +41,9 @@ fn cell_at(picture: Picture, land: Land, light: Light, column: Int, row: Int) ->
 
   lowest = seen[0] else return Cell { ink: sky, paper: sky }
   filled = seen.count(spot => spot?.ridge() == lowest.ridge())
-  near = ground_color(light, seen[filled / 2] else lowest)
+  near = ground_color(land, light, seen[filled / 2] else lowest)
   if filled < 8 {
-    far = if seen[7] is some(spot) { ground_color(light, spot) } else { sky }
+    far = if seen[7] is some(spot) { ground_color(land, light, spot) } else { sky }
     return Cell { glyph: crest_glyphs[filled], ink: near, paper: far }
   }
 
@@ -61,20 +62,29 @@ fn sky_color(light: Light, bearing: Bearing, down: F64) -> Rgb {
         glare(brightness, source, bearing) * (0.4 + 0.4 * cloud),
       )
     }
-    :day => rgb(52.0, 96.0, 168.0).toward(rgb(132.0, 166.0, 204.0), down * 2.5)
+    :day(now) => {
+      dawn = rgb(40.0, 44.0, 96.0).toward(rgb(176.0, 122.0, 140.0), down * 2.5)
+      blue = rgb(46.0, 92.0, 170.0).toward(rgb(116.0, 156.0, 204.0), down * 2.5)
+      dawn.toward(blue, F64(now) / 200.0)
+    }
   }
 }
 
 // The ground darkens from a crest down into its valley.
-fn ground_color(light: Light, spot: Spot) -> Rgb {
+fn ground_color(land: Land, light: Light, spot: Spot) -> Rgb {
   climbed = F64(spot.depth % depths_per_ridge) / F64(depths_per_ridge - 1)
   forest = forest_color(spot.ridge()).scaled(0.62 + 0.42 * climbed)
   match light {
     :night(brightness, source) => {
       lit = forest.toward(rgb(110.0, 110.0, 190.0), 0.15)
-      lit.scaled(0.26 + 0.85 * glare(brightness, source, spot.bearing))
+      lit.scaled(0.32 + 0.8 * glare(brightness, source, spot.bearing))
     }
-    :day => forest
+    :day(now) => {
+      shade = forest.toward(rgb(40.0, 46.0, 96.0), 0.2).scaled(0.8)
+      gold = rgb(forest.red * 1.35 + 22.0, forest.green * 1.05 + 6.0, forest.blue * 0.82)
+      sunlit = gold.toward(forest.scaled(1.08), F64(now - 150) / 400.0)
+      shade.toward(sunlit, 0.4 + F64(now - land.sun_arrives(spot)) / 90.0)
+    }
   }
 }
 

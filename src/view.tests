@@ -23,18 +23,49 @@ test "the screen shows trees and the keys" {
   expect screen.contains("▲") and screen.contains("quit")
 }
 
-test "each strike is on the screen when it enters the log" {
-  var player = Player.new(1)
-  while not player.game.storm.is_over() {
-    logged = player.game.storm.log.size
+fn Player.logged(self) -> Int {
+  if @game.phase is :night(_, storm) { storm.log.size } else { 0 }
+}
+
+// Lets the storm pass without drawing it.
+fn Player.sleep_until_morning(edit self) {
+  while @game.phase is :night(_, _) { @game.advance() }
+}
+
+test "each strike is on the screen when it enters the log, and its mark is there in the morning" {
+  var player = Player.new(1), bolts = 0
+  while player.game.phase is :night(_, _) {
+    logged = player.logged()
     screen = player.wait()
-    if player.game.storm.log.size > logged { expect screen.contains("┃") or screen.contains("✶") }
+    if player.logged() > logged and (screen.contains("┃") or screen.contains("✶")) { bolts += 1 }
   }
 
-  expect player.game.storm.log.size == 9
+  expect bolts == 9 and player.look().count("↑") == 9
+}
+
+test "the morning's clock runs, and wisps rise" {
+  var player = Player.new(1)
+  player.sleep_until_morning()
+  expect player.look().contains("06:00")
+  for _ in 0..30 { _ = player.wait() }
+  expect player.look().contains("06:15") and player.look().contains("~")
 }
 
 test "a screen of any size can be drawn" (columns: u8, rows: u8) {
   var player = Player.new(1, (Int(columns), Int(rows) / 4))
   _ = player.look()
+  player.sleep_until_morning()
+  _ = player.wait()
+}
+
+test "the storm waits while the window is too small to show it" {
+  for size in [(0, 32), (39, 24), (80, 15)] {
+    var player = Player.new(1, size)
+    for _ in 0..50 { _ = player.wait() }
+    expect player.logged() == 0
+
+    player.session.resize((40, 16))
+    for _ in 0..20 { _ = player.wait() }
+    expect player.logged() == 1
+  }
 }
