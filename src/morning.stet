@@ -1,6 +1,7 @@
 // The morning after one storm, from dawn until noon.
 import random { Rng }
 import ./clock { Tick, noon }
+import ./crew { Crew, Scout, Target, Trip }
 import ./fires { Fire }
 import ./land { Land }
 import ./storm { Storm, Strike }
@@ -14,6 +15,7 @@ pub type Morning {
   pub readonly strikes: List<Strike>,
   pub readonly fires: List<Fire>,
   mist: List<Wisp>,
+  pub readonly crew: Crew = Crew.new(),
   pub readonly now: Tick = 0,
 }
   // Every fire begins at a strike that was shown.
@@ -45,6 +47,51 @@ pub fn Morning.advance(edit self) {
 
 pub fn Morning.is_over(self) -> Bool { @now == noon }
 
+pub fn Morning.send(edit self, scout: Scout, target: Target) {
+  claim succeeds == every trip in old @crew.trips { trip.scout != scout or trip.returns() <= @now }
+  claim if succeeds {
+    @crew.trips == old @crew.trips + [Trip { scout, target, leaves: @now }]
+  }
+
+  @crew.send(scout, target, @now)
+}
+
+// Returns the trip that puts this fire out, of those that have left so far.
+pub fn Morning.rescue(self, fire: Fire) -> Trip? {
+  claim (result is not none) == any trip in @crew.trips {
+    trip.target.covers(fire.root) and trip.arrives() < fire.runs_at
+  }
+
+  claim if result is some(first) {
+    @crew.trips.has(first)
+      and first.target.covers(fire.root)
+      and first.arrives() < fire.runs_at
+      and every trip in @crew.trips {
+        if trip.target.covers(fire.root) { first.arrives() <= trip.arrives() }
+      }
+  }
+
+  first =
+    try @crew.trips.filter(trip => trip.target.covers(fire.root)).min_by(trip => trip.arrives())
+  if first.arrives() < fire.runs_at { first } else { none }
+}
+
+// When the tree stops smoldering, one way or the other.
+pub fn Morning.smolders_until(self, fire: Fire) -> Tick {
+  if @rescue(fire) is some(trip) { trip.arrives() } else { fire.runs_at }
+}
+
+pub type Finding = put_out(Size) | too_late | already_out | nothing
+
+// What a scout comes upon at the end of this trip.
+pub fn Morning.finding(self, trip: Trip) -> Finding {
+  there = @fires.filter(fire => trip.target.covers(fire.root))
+  put_out = there.count(fire => @rescue(fire) == trip)
+  if put_out > 0 { return :put_out(put_out) }
+  if there.any(fire => @rescue(fire) is none) { return :too_late }
+  if there.is_empty() { :nothing } else { :already_out }
+}
+
 // All that the lookout can see in the air at one time.
 pub data Air { mist: List<Puff>, smoke: List<Puff>, blazes: List<Puff> }
 
@@ -53,9 +100,11 @@ pub fn Morning.air(self, at: Tick) -> Air {
   claim every puff in result.smoke { @land.can_see(puff.spot, puff.height) }
   claim every puff in result.blazes { @land.can_see(puff.spot, puff.height) }
 
+  smoke = @fires.flat_map(fire => fire.smoke(@smolders_until(fire)))
+  blazes = @fires.filter(fire => @rescue(fire) is none).map(fire => fire.blaze())
   Air {
     mist: wisps.in_sight(@mist, @land, @wind, at),
-    smoke: wisps.in_sight(@fires.flat_map(fire => fire.smoke(fire.runs_at)), @land, @wind, at),
-    blazes: wisps.in_sight(@fires.map(fire => fire.blaze()), @land, @wind, at),
+    smoke: wisps.in_sight(smoke, @land, @wind, at),
+    blazes: wisps.in_sight(blazes, @land, @wind, at),
   }
 }

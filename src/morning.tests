@@ -17,3 +17,50 @@ test "time stops at noon" {
   for _ in 0..1000 { day.advance() }
   expect day.is_over() and clock.time_text(day.now) == "12:00"
 }
+
+// A morning with one fire, in plain sight on the nearest crest, which runs at 09:20.
+fn one_fire() -> Morning {
+  root = land.Spot { bearing: 120, depth: 7 }
+  Morning {
+    ..dawn(1),
+    strikes: [Strike { spot: root, lingers: true }],
+    fires: [Fire { root, wakes_at: 0, breath: 30, rest: 20, runs_at: 400 }],
+  }
+}
+
+const on_the_fire = Target { bearing: 120, ridge: :cedar }
+
+fn Morning.send_at(edit self, now: Tick, scout: Scout, target: Target) -> Finding {
+  while @now < now { @advance() }
+  @send(scout, target)
+  @finding(Trip { scout, target, leaves: now })
+}
+
+test "a scout who comes in time puts the fire out, and its smoke stops" {
+  var day = one_fire()
+  expect day.send_at(339, :ada, on_the_fire) == :put_out(1)
+  expect not day.air(398).smoke.is_empty()
+  expect day.air(460).smoke.is_empty() and day.air(460).blazes.is_empty()
+  expect day.send_at(339, :bo, on_the_fire) == :already_out
+}
+
+test "a scout who comes as the fire runs is too late" {
+  var day = one_fire()
+  expect day.send_at(340, :ada, on_the_fire) == :too_late
+  expect day.air(399).blazes.is_empty() and not day.air(400).blazes.is_empty()
+}
+
+test "a scout on the wrong ridge finds nothing" {
+  var day = one_fire()
+  expect day.send_at(0, :ada, Target { ..on_the_fire, ridge: :tamarack }) == :nothing
+  expect day.rescue(day.fires[0]) is none
+}
+
+test "sending a scout changes nothing in the air until they arrive" (seed: u32, now: Tick) {
+  var day = dawn(seed)
+  untouched = copy day
+  root = day.fires[0].root
+  _ = day.send_at(now, :ada, Target { bearing: root.bearing, ridge: root.ridge() })
+  last_moment = min(day.crew.trips[0].arrives() - 1, noon)
+  expect day.air(last_moment) == untouched.air(last_moment)
+}

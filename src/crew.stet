@@ -1,0 +1,69 @@
+// The scouts, and the trips that they're sent on.
+import ./clock { Tick }
+import ./land { Bearing, Ridge, Spot }
+
+pub table Scout | title: Str {
+  ada           | "Ada"
+  bo            | "Bo"
+  cruz          | "Cruz"
+}
+
+// A scout searches one ridge, valley and all, for this many bearings to either side.
+pub const search_width = 6
+
+// The ticks that a scout spends there, whatever is found.
+const search_time = 20
+
+pub data Target { bearing: Bearing, ridge: Ridge }
+
+pub fn Target.covers(self, spot: Spot) -> Bool {
+  spot.ridge() == @ridge and (spot.bearing - @bearing).abs() <= search_width
+}
+
+// The ticks that it takes to get there, and again to get back.
+pub table walk_time(ridge: Ridge) -> Int {
+  :cedar    => 60
+  :tamarack => 80
+  :granite  => 100
+  :divide   => 130
+}
+
+pub data Trip { scout: Scout, target: Target, leaves: Tick }
+
+pub fn Trip.arrives(self) -> Int { @leaves + walk_time(@target.ridge) }
+
+pub fn Trip.turns_back(self) -> Int { @arrives() + search_time }
+
+pub fn Trip.returns(self) -> Int {
+  claim @leaves < @arrives() < result and result - @arrives() > @arrives() - @leaves
+
+  @turns_back() + walk_time(@target.ridge)
+}
+
+pub type Crew { pub readonly trips: List<Trip> = [] }
+  // No scout leaves again before returning.
+  claim every later in 0..@trips.size {
+    every earlier in 0..later {
+      @trips[earlier].scout != @trips[later].scout
+        or @trips[earlier].returns() <= @trips[later].leaves
+    }
+  }
+
+pub fn Crew.new() -> Crew { Crew {} }
+
+// The trip that this scout hasn't yet returned from.
+pub fn Crew.away_on(self, scout: Scout, now: Tick) -> Trip? {
+  @trips.first_where(trip => trip.scout == scout and now < trip.returns())
+}
+
+pub data StillOut { trip: Trip }
+
+pub fn Crew.send(edit self, scout: Scout, target: Target, now: Tick) {
+  // A scout who is back can always be sent, and a refusal changes nothing.
+  claim succeeds == every trip in old @trips { trip.scout != scout or trip.returns() <= now }
+  claim if succeeds { @trips == old @trips + [Trip { scout, target, leaves: now }] }
+  claim if fails { @trips == old @trips }
+
+  if @away_on(scout, now) is some(trip) { fail StillOut { trip } }
+  @trips.push(Trip { scout, target, leaves: now })
+}
