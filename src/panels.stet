@@ -1,7 +1,8 @@
 // The lines of text around the picture.
 import extra/term_ui as ui
 import extra/tui { Style }
-import ./clock { time_text }
+import ./clock { ticks_per_minute, time_text }
+import ./crew { Scout, Target, Trip, walk_time }
 import ./land { Bearing, bearing_count }
 import ./morning { Morning }
 import ./picture { Picture }
@@ -10,9 +11,13 @@ import ./storm { Strike }
 pub const plain = Style {}
 pub const faint = Style { dim: true }
 pub const strong = Style { bold: true }
+pub const good = Style { color: :green, bold: true }
+pub const bad = Style { color: :red, bold: true }
 pub const amber = Style { color: :yellow, bold: true }
 
 pub fn degrees(bearing: Bearing) -> Text { "{210 + bearing / 2}°" }
+
+pub fn place(target: Target) -> Text { "{degrees(target.bearing)} on {target.ridge.title}" }
 
 // A row with one thing at each end.
 pub fn heading(left: Str, right: Str) {
@@ -49,4 +54,56 @@ pub fn panorama(strikes: [Strike], paint: fn(edit Picture)) {
       frame.put(picture.column_of(F64(strike.spot.bearing)), rows, "↑", amber)
     }
   })
+}
+
+pub fn sight_line(morning: Morning, sight: Target, refused: Scout?) {
+  if refused is some(scout) and morning.crew.away_on(scout, morning.now) is some(trip) {
+    return ui.label(" {scout.title} isn't back until {time_text(trip.returns())}.", style: bad)
+  }
+
+  minutes = walk_time(sight.ridge) / ticks_per_minute
+  ui.label(" Sight   {place(sight)}, a {minutes} minute walk", style: amber)
+}
+
+pub fn scout_line(morning: Morning, scout: Scout) {
+  latest = morning.crew.trips.last_where(trip => trip.scout == scout)
+  away = morning.crew.away_on(scout, morning.now)
+  status = if away is some(trip) { "back {time_text(trip.returns())}" } else { "ready" }
+  ui.row(() => {
+    ui.label(
+      " {Int(scout) + 1} {scout.title.pad_end(5)} {status.pad_end(12)}",
+      style: if away is none { strong } else { faint },
+      width: :fixed(21),
+    )
+    if latest is some(trip) {
+      (words, style) = report(morning, trip)
+      ui.label(words, style: style, width: :fill)
+    }
+  })
+}
+
+// A scout has nothing to tell until they get there.
+fn report(morning: Morning, trip: Trip) -> (Text, Style) {
+  there = place(trip.target)
+  if morning.now < trip.arrives() {
+    return ("Due at {there} by {time_text(trip.arrives())}", plain)
+  }
+
+  match morning.finding(trip) {
+    :put_out(1) => ("Put out a smoldering tree at {there}!", good)
+    :put_out(count) => ("Put out {count} smoldering trees at {there}!", good)
+    :too_late => ("Too late. It's in the treetops at {there}", bad)
+    :already_out => ("Cold ashes, already put out, at {there}", plain)
+    :nothing => ("Only wet trees at {there}", plain)
+  }
+}
+
+// Lists keys, each with what it does.
+pub fn key_line(keys: [(Str, Str)]) {
+  ui.row(
+    () => for (key, action) in keys {
+      ui.label(" {key}", style: strong)
+      ui.label(" {action} ", style: faint)
+    }
+  )
 }

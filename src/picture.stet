@@ -36,6 +36,15 @@ pub fn Cell.color(self) -> Rgb {
   if @glyph is '▄'..='▇' { @ink } else { @paper }
 }
 
+// Shifts the color that fills most of the cell.
+pub fn Cell.tint(edit self, color: Rgb, share: F64) {
+  if @glyph is '▄'..='▇' {
+    @ink = @ink.toward(color, share)
+  } else {
+    @paper = @paper.toward(color, share)
+  }
+}
+
 // A number from 0 to 1 that looks random, and is the same in every frame.
 pub fn scatter(x: Int, y: Int) -> F64 { F64(shading.random(x * 1009 + y)) }
 
@@ -58,6 +67,13 @@ pub fn Picture.cell(self, column: Int, row: Int) -> edit Cell? {
 
 pub fn Picture.set(edit self, column: Int, row: Int, cell: Cell) {
   if edit @cell(column, row) is some(target) { target = cell }
+}
+
+// Writes a character on a darkened patch of whatever is there.
+pub fn Picture.stamp(edit self, column: Int, row: Int, glyph: Char, ink: Rgb) {
+  if edit @cell(column, row) is some(cell) {
+    cell = Cell { glyph, ink, paper: cell.color().scaled(0.5) }
+  }
 }
 
 // The bearing through the middle of a column.

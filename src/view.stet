@@ -1,9 +1,14 @@
 // What the screen shows, and what each key does.
 import extra/term_ui as ui
+import ./crew { Scout }
 import ./daylight
 import ./game { Game }
+import ./land { Land }
 import ./lightning
+import ./morning { Morning }
 import ./panels
+import ./sights
+import ./storm { Storm }
 
 const least_columns = 40
 const least_rows = 16
@@ -18,21 +23,61 @@ pub fn show(edit game: Game) {
       ui.text("Paused. Make the window at least {least_columns} by {least_rows}.")
     }
 
-    if ui.is_pressed(:char('q'), help: "quit") { ui.quit() }
-    ui.key_help()
+    if ui.is_pressed(:char('q')) { ui.quit() }
   })
 }
 
 fn play(edit game: Game) {
   if ui.every("time", if game.phase is :night(_, _) { 100ms } else { 200ms }) { game.advance() }
+  if game.phase is :morning(_) { morning_keys(edit game) }
   match game.phase {
-    :night(land, storm) => {
-      panels.heading("Night", storm.log.size.with_noun("strike", "strikes"))
-      panels.panorama(storm.log, (edit picture) => lightning.paint(edit picture, land, storm))
-    }
-    :morning(morning) => {
-      panels.heading("Morning", panels.weather(morning))
-      panels.panorama(morning.strikes, (edit picture) => daylight.paint(edit picture, morning))
-    }
+    :night(land, storm) => night_screen(land, storm)
+    :morning(morning) => morning_screen(game, morning)
+  }
+}
+
+// The night and the morning have as many rows of text, so that the ridges stay where they were.
+const text_rows = 4
+
+fn night_screen(land: Land, storm: Storm) {
+  panels.heading("Night", storm.log.size.with_noun("strike", "strikes"))
+  panels.panorama(storm.log, (edit picture) => lightning.paint(edit picture, land, storm))
+  ui.column(height: :fixed(text_rows), () => {
+    ui.label(" Watch where each bolt lands. The log keeps its bearing, but not its ridge.")
+    ui.label(" A bolt that lingers and glows orange is likelier to leave a tree smoldering.")
+  })
+
+  panels.key_line([("q", "quit")])
+}
+
+fn morning_screen(game: Game, morning: Morning) {
+  panels.heading("Morning", panels.weather(morning))
+  panels.panorama(morning.strikes, (edit picture) => {
+    daylight.paint(edit picture, morning)
+    sights.paint_sight(edit picture, morning.land, game.sight)
+    sights.paint_scouts(edit picture, morning, morning.now)
+  })
+
+  ui.column(height: :fixed(text_rows), () => {
+    panels.sight_line(morning, game.sight, game.refused)
+    for scout in Scout.all { panels.scout_line(morning, scout) }
+  })
+
+  panels.key_line([("arrows", "aim"), ("tab", "next mark"), ("enter", "send"), ("q", "quit")])
+}
+
+// One column of an 80-column window.
+const sight_step = 3
+
+fn morning_keys(edit game: Game) {
+  if ui.is_pressed(:left) or ui.is_pressed(:char('h')) { game.aim(-sight_step, 0) }
+  if ui.is_pressed(:right) or ui.is_pressed(:char('l')) { game.aim(sight_step, 0) }
+  if ui.is_pressed(:up) or ui.is_pressed(:char('k')) { game.aim(0, 1) }
+  if ui.is_pressed(:down) or ui.is_pressed(:char('j')) { game.aim(0, -1) }
+  if ui.is_pressed(:tab) { game.aim_at_mark(is_rightward: true) }
+  if ui.is_pressed(:tab, mods: :shift) { game.aim_at_mark(is_rightward: false) }
+  if ui.is_pressed(:enter) { game.send_anyone() }
+  for scout in Scout.all {
+    if ui.is_pressed(:char(Char(u8('1' + Int(scout))))) { game.send(scout) }
   }
 }

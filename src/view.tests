@@ -69,3 +69,79 @@ test "the storm waits while the window is too small to show it" {
     expect player.logged() == 1
   }
 }
+
+const up = "\x1b[A"
+const down = "\x1b[B"
+const right = "\x1b[C"
+const left = "\x1b[D"
+const back_tab = "\x1b[Z"
+
+fn Player.press(edit self, keys: Str) -> Text {
+  @session.send_keys(keys)
+  @look()
+}
+
+fn Player.morning(self) -> Morning {
+  :morning(day) = @game.phase else panic("it isn't morning")
+  day
+}
+
+fn Player.skip(edit self, ticks: Int) -> Text {
+  for _ in 0..ticks { @game.advance() }
+  @look()
+}
+
+fn at_dawn(seed: u32) -> Player {
+  var player = Player.new(seed)
+  player.sleep_until_morning()
+  player
+}
+
+// Aims by keys alone.
+fn Player.aim_at(edit self, spot: land.Spot) {
+  while @game.sight.bearing != spot.bearing { _ = @press("\t") }
+  _ = @press(down.repeat(3) + up.repeat(Int(spot.ridge())))
+}
+
+test "the arrows move the sight, which stops at the edges" {
+  var player = at_dawn(1)
+  expect player.look().contains("270° on Tamarack Ridge, a 40 minute walk")
+  expect player.press(right + right + up).contains("273° on Granite Ridge")
+  expect player.press(left.repeat(50) + up.repeat(5)).contains("210° on Far Divide")
+  screen = player.press("l".repeat(90) + "jjjjj")
+  expect screen.contains("329° on Cedar Ridge") and screen.contains("[") and screen.contains("]")
+}
+
+test "Tab goes round the marks, and Shift-Tab goes back" {
+  var player = at_dawn(1)
+  marks = player.morning().strikes.map(strike => strike.spot.bearing).sorted()
+  _ = player.press(left.repeat(50))
+  for mark in marks + [marks[0]] {
+    _ = player.press("\t")
+    expect player.game.sight.bearing == mark
+  }
+
+  _ = player.press(back_tab)
+  expect player.game.sight.bearing == marks.last()
+}
+
+test "a scout who is out refuses, until the time that the screen gave" {
+  var player = at_dawn(1)
+  expect player.press("2").contains("Bo    back 07:30  Due at 270° on Tamarack Ridge by 06:40")
+  expect player.press("2").contains("Bo isn't back until 07:30.")
+  expect player.press(up + "\r\r\r").contains("Bo isn't back until 07:30.")
+  expect player.morning().crew.trips.map(trip => trip.scout) == [Scout.bo, :ada, :cruz]
+
+  expect player.skip(179).contains("Bo isn't back")
+  expect player.skip(1).contains("Bo    ready")
+  expect player.press("\r").contains("Bo    back 09:20")
+}
+
+test "a scout reports a fire on arriving, and not before" {
+  var player = at_dawn(1)
+  root = player.morning().fires[0].root
+  player.aim_at(root)
+  _ = player.press("\r")
+  expect not player.skip(crew.walk_time(root.ridge()) - 1).contains("Put out")
+  expect player.skip(1).contains("Put out a smoldering tree")
+}
