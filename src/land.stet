@@ -140,7 +140,7 @@ pub fn Land.new(edit rng: Rng) -> Land {
       across = F64(bearing)
       in_front = crests_in_front[bearing]
       crest = max(ridge.crest_slope + 30.0 * peaks.at(across), in_front + least_showing)
-      hidden = if ridge is :cedar { 0.0 } else { 36.0 + 20.0 * valley.at(across) }
+      hidden = if ridge is :cedar { 0.0 } else { 58.0 + 52.0 * valley.at(across) }
       floor = in_front - hidden
       for step in 0..depths_per_ridge {
         climbed = F64(step) / F64(depths_per_ridge - 1)

@@ -92,6 +92,11 @@ pub fn Morning.finding(self, trip: Trip) -> Finding {
   if there.is_empty() { :nothing } else { :already_out }
 }
 
+// Whether any of this tree's pale smoke is in sight.
+pub fn Morning.shows_smoke(self, fire: Fire, at: Tick) -> Bool {
+  not wisps.in_sight(fire.smoke(@smolders_until(fire)), @land, @wind, at).is_empty()
+}
+
 // All that the lookout can see in the air at one time.
 pub data Air { mist: List<Puff>, smoke: List<Puff>, blazes: List<Puff> }
 

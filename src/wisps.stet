@@ -82,7 +82,7 @@ fn Wisp.strength(self, land: Land, now: Tick) -> Int {
 
 // Meters that a puff rises in a tick. Warmer air lifts it faster, so that later smoke may clear a
 // ridge that hid it at dawn.
-fn lift(born: Tick) -> Int { 6 + born / 120 }
+fn lift(born: Tick) -> Int { 6 + born / 150 }
 
 // A puff's own small wander, in meters a tick, which spreads a wisp as it rises.
 fn eddy(root: Spot, born: Tick, strand: Strand) -> Int {
