@@ -6,16 +6,24 @@ import ./picture { Cell, Picture, Rgb, rgb }
 import ./scenery
 import ./wisps { Puff }
 
-pub const pale = rgb(238.0, 240.0, 244.0)
+const pale = rgb(238.0, 240.0, 244.0)
 const soot = rgb(16.0, 8.0, 6.0)
 const glow = rgb(255.0, 110.0, 20.0)
 
 // Mist and smoke are painted together in one color, so only their behavior tells them apart.
 pub fn paint(edit picture: Picture, morning: Morning) {
-  scenery.paint(edit picture, morning.land, :day(morning.now))
-  air = morning.air(morning.now)
-  paint_puffs(edit picture, morning.land, air.mist + air.smoke, pale, morning.now)
-  paint_blazes(edit picture, morning.land, air.blazes, morning.now)
+  paint_at(edit picture, morning, morning.now, smoke_color: none)
+}
+
+pub fn paint_at(edit picture: Picture, morning: Morning, at: Tick, smoke_color: Rgb?) {
+  scenery.paint(edit picture, morning.land, :day(at))
+  air = morning.air(at)
+  paint_puffs(edit picture, morning.land, air.mist + air.smoke, pale, at)
+  if smoke_color is some(color) {
+    paint_puffs(edit picture, morning.land, air.smoke, color, at)
+  }
+
+  paint_blazes(edit picture, morning.land, air.blazes, at)
 }
 
 // A fire that has run sends up black smoke, which glows near the ground.

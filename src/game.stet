@@ -3,9 +3,10 @@ import random { Rng }
 import ./crew { Scout, Target }
 import ./land { Land, Ridge, bearing_count }
 import ./morning { Morning }
+import ./replay { Replay }
 import ./storm { Storm }
 
-pub type Phase = night(Land, Storm) | morning(Morning)
+pub type Phase = night(Land, Storm) | morning(Morning) | replay(Replay)
 
 pub type Game {
   rng: Rng,
@@ -27,11 +28,14 @@ pub fn Game.advance(edit self) {
   match edit @phase {
     :night(_, storm) => storm.advance()
     :morning(morning) => morning.advance()
+    :replay(replay) => replay.wind_by(1)
   }
 
   if @phase is :night(land, storm) and storm.is_over() {
     @phase = :morning(Morning.new(edit @rng, land, storm, 3, 0.2))
   }
+
+  if @phase is :morning(morning) and morning.is_over() { @phase = :replay(Replay.new(morning)) }
 }
 
 // Moves the sight, which stops at the edges of the view.
@@ -66,4 +70,12 @@ pub fn Game.send_anyone(edit self) {
   :morning(morning) = @phase else return
   soonest = Scout.all.min_by(scout => morning.crew.away_on(scout, morning.now)?.returns() else 0)
   @send(soonest else panic("there are scouts"))
+}
+
+pub fn Game.wind_replay(edit self, ticks: Int) {
+  if edit @phase is :replay(replay) { replay.wind_by(ticks) }
+}
+
+pub fn Game.jump_to_sighting(edit self) {
+  if edit @phase is :replay(replay) { replay.jump_to_sighting() }
 }

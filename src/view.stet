@@ -1,16 +1,19 @@
 // What the screen shows, and what each key does.
 import extra/term_ui as ui
+import ./clock { time_text }
 import ./crew { Scout }
 import ./daylight
-import ./game { Game }
+import ./game { Game, Phase }
+import ./hindsight
 import ./land { Land }
 import ./lightning
 import ./morning { Morning }
 import ./panels
+import ./replay { Replay }
 import ./sights
 import ./storm { Storm }
 
-const least_columns = 40
+const least_columns = 60
 const least_rows = 16
 
 // This runs again after every key or timer, so it changes the game only inside a handler.
@@ -28,11 +31,21 @@ pub fn show(edit game: Game) {
 }
 
 fn play(edit game: Game) {
-  if ui.every("time", if game.phase is :night(_, _) { 100ms } else { 200ms }) { game.advance() }
+  if ui.every("time", step_time(game.phase)) { game.advance() }
   if game.phase is :morning(_) { morning_keys(edit game) }
+  if game.phase is :replay(_) { replay_keys(edit game) }
   match game.phase {
     :night(land, storm) => night_screen(land, storm)
     :morning(morning) => morning_screen(game, morning)
+    :replay(replay) => replay_screen(replay)
+  }
+}
+
+fn step_time(phase: Phase) -> Duration {
+  match phase {
+    :night(_, _) => 100ms
+    :morning(_) => 200ms
+    :replay(_) => 60ms
   }
 }
 
@@ -66,6 +79,13 @@ fn morning_screen(game: Game, morning: Morning) {
   panels.key_line([("arrows", "aim"), ("tab", "next mark"), ("enter", "send"), ("q", "quit")])
 }
 
+fn replay_screen(replay: Replay) {
+  caught = "{replay.caught()} of {replay.stories.size} caught"
+  panels.heading("Three days later: {caught}", "replay {time_text(replay.at)}")
+  hindsight.show(replay)
+  panels.key_line([("←→", "wind"), ("tab", "next sighting"), ("q", "quit")])
+}
+
 // One column of an 80-column window.
 const sight_step = 3
 
@@ -80,4 +100,13 @@ fn morning_keys(edit game: Game) {
   for scout in Scout.all {
     if ui.is_pressed(:char(Char(u8('1' + Int(scout))))) { game.send(scout) }
   }
+}
+
+// Five minutes.
+const replay_step = 10
+
+fn replay_keys(edit game: Game) {
+  if ui.is_pressed(:left) or ui.is_pressed(:char('h')) { game.wind_replay(-replay_step) }
+  if ui.is_pressed(:right) or ui.is_pressed(:char('l')) { game.wind_replay(replay_step) }
+  if ui.is_pressed(:tab) { game.jump_to_sighting() }
 }

@@ -59,12 +59,12 @@ test "a screen of any size can be drawn" (columns: u8, rows: u8) {
 }
 
 test "the storm waits while the window is too small to show it" {
-  for size in [(0, 32), (39, 24), (80, 15)] {
+  for size in [(0, 32), (59, 24), (80, 15)] {
     var player = Player.new(1, size)
     for _ in 0..50 { _ = player.wait() }
     expect player.logged() == 0
 
-    player.session.resize((40, 16))
+    player.session.resize((60, 16))
     for _ in 0..20 { _ = player.wait() }
     expect player.logged() == 1
   }
@@ -144,4 +144,40 @@ test "a scout reports a fire on arriving, and not before" {
   _ = player.press("\r")
   expect not player.skip(crew.walk_time(root.ridge()) - 1).contains("Put out")
   expect player.skip(1).contains("Put out a smoldering tree")
+}
+
+fn Player.replay(self) -> Replay {
+  :replay(film) = @game.phase else panic("it isn't the replay")
+  film
+}
+
+test "the replay lists every tree, with when it first showed and how it ended" {
+  var player = at_dawn(1)
+  root = player.morning().fires[0].root
+  player.aim_at(root)
+  _ = player.press("3")
+  screen = player.skip(clock.noon)
+  expect screen.contains("Three days later: 1 of 3 caught")
+  expect screen.contains("Cruz got it {time_text(crew.walk_time(root.ridge()))}")
+  expect screen.count("ran at") == 2
+  for index, story in player.replay().stories {
+    start = " {index + 1} {panels.degrees(story.fire.root.bearing)} {story.fire.root.ridge().title}"
+    line = screen.lines().first_where(text => text.starts_with(start)) else panic("it's not listed")
+    expect line.contains(
+      if story.first_seen is some(at) { "visible {time_text(at)}" } else { "never" }
+    )
+  }
+}
+
+test "the replay's picture has every tree's number, hidden or not" (seed: u32) {
+  var player = at_dawn(seed)
+  scene = player.skip(clock.noon).lines()[1..17].join("")
+  for number in 1..=player.replay().stories.size { expect scene.count("{number}") == 1 }
+}
+
+test "the replay can be wound both ways" {
+  var player = at_dawn(1)
+  _ = player.skip(clock.noon)
+  expect player.press(right.repeat(3) + left).contains("replay 06:10")
+  expect player.press(left.repeat(9)).contains("replay 06:00")
 }

@@ -1,0 +1,95 @@
+// The replay's screen, which shows what the morning kept to itself.
+import extra/term_ui as ui
+import extra/tui { Style }
+import ./clock { noon, time_text }
+import ./daylight
+import ./land { slope_to }
+import ./panels
+import ./picture { Cell, Picture, Rgb, rgb }
+import ./replay { Replay, State, Story }
+import ./sights
+
+table state_color(state: State) -> Rgb {
+  :hidden  => rgb(170.0, 150.0, 210.0)
+  :showing => rgb(255.0, 176.0, 70.0)
+  :out     => rgb(110.0, 220.0, 130.0)
+  :running => rgb(255.0, 80.0, 60.0)
+}
+
+table state_glyph(state: State) -> Str {
+  :hidden  => "·"
+  :showing => "~"
+  :out     => "_"
+  :running => "▲"
+}
+
+pub fn show(replay: Replay) {
+  panels.panorama(replay.morning.strikes, (edit picture) => paint(edit picture, replay))
+  ui.with_size(height: :fixed(replay.stories.size + 1), (columns, _) => {
+    legend()
+    for index, story in replay.stories { story_line(index + 1, story, replay.at, columns) }
+  })
+}
+
+// Each tree's number is painted where it stands, even if that's behind a ridge.
+fn paint(edit picture: Picture, replay: Replay) {
+  daylight.paint_at(edit picture, replay.morning, replay.at, state_color(:showing))
+  sights.paint_scouts(edit picture, replay.morning, replay.at)
+  for index, story in replay.stories {
+    root = story.fire.root
+    row = picture.row_of(slope_to(root.depth, replay.morning.land.height(root)))
+
+    // It goes just under the root, unless that's so deep as to be below the picture.
+    picture.set(picture.column_of(F64(root.bearing)), min(row + 1, picture.rows - 1), Cell {
+      glyph: Char(u8('1' + index)),
+      ink: rgb(0.0, 0.0, 0.0),
+      paper: state_color(story.state(replay.at)),
+    })
+  }
+}
+
+fn legend() {
+  ui.row(
+    () => for state in State.all {
+      ui.label(" {state_glyph(state)} {state.name} ", style: Style {
+        color: state_color(state).color(),
+      })
+    }
+  )
+}
+
+// The words take up to this many columns, and the timeline has the rest.
+const words_width = 57
+
+fn story_line(number: Int, story: Story, at: Int, columns: Int) {
+  root = story.fire.root
+  sighting = if story.first_seen is some(first) {
+    "visible {time_text(first)}"
+  } else {
+    "never visible"
+  }
+
+  ending = if story.rescue is some(trip) {
+    "{trip.scout.title} got it {time_text(trip.arrives())}"
+  } else {
+    "ran at {time_text(story.fire.runs_at)}"
+  }
+
+  place = "{panels.degrees(root.bearing)} {root.ridge().title}"
+  ui.canvas(height: :fixed(1), (edit frame) => {
+    frame.put(1, 0, "{number}", Style {
+      color: state_color(story.state(at)).color(),
+      reverse: true,
+    })
+
+    frame.put(3, 0, "{place.pad_end(19)} {sighting}", panels.plain)
+    frame.put(38, 0, ending, if story.rescue is none { panels.bad } else { panels.good })
+
+    width = columns - words_width - 1
+    for step in 0..width {
+      state = story.state((step + 1) * noon / width)
+      style = Style { color: state_color(state).color(), reverse: step == at * width / (noon + 1) }
+      frame.put(words_width + step, 0, state_glyph(state), style)
+    }
+  })
+}
