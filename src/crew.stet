@@ -12,7 +12,7 @@ pub table Scout | title: Str {
 pub const search_width = 6
 
 // The ticks that a scout spends there, whatever is found.
-const search_time = 20
+const search_time = 70
 
 pub data Target { bearing: Bearing, ridge: Ridge }
 

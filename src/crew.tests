@@ -4,10 +4,10 @@ test "a scout can go again on the tick of their return, and not before" {
   var team = Crew.new()
   team.send(:ada, near, 10)
   expect team.send(:ada, near, 10) fails StillOut { .. }
-  expect team.send(:ada, near, 149) fails StillOut { .. }
-  team.send(:bo, near, 149)
-  team.send(:ada, near, 150)
-  expect team.trips.map(trip => trip.returns()) == [150, 289, 290]
+  expect team.send(:ada, near, 199) fails StillOut { .. }
+  team.send(:bo, near, 199)
+  team.send(:ada, near, 200)
+  expect team.trips.map(trip => trip.returns()) == [200, 389, 390]
 }
 
 test "a search takes in three degrees to each side, on one ridge" {

@@ -12,7 +12,7 @@ pub data Fire { root: Spot, wakes_at: Tick, breath: Span, rest: Span, runs_at: T
 type Span = Int where 1 <= it <= 60
 
 // How many times likelier a bolt that lingered is to start a fire.
-const lingering_odds = 4.0
+const lingering_odds = 3.0
 
 // Lights `count` of these strikes, or all of them if there are fewer.
 pub fn kindle(edit rng: Rng, strikes: [Strike], count: Size) -> List<Fire> {

@@ -4,23 +4,45 @@ import ./crew { Scout, Target }
 import ./land { Land, Ridge, bearing_count }
 import ./morning { Morning }
 import ./replay { Replay }
-import ./storm { Storm }
+import ./storm { Storm, StrikeCount }
 
 pub type Phase = night(Land, Storm) | morning(Morning) | replay(Replay)
 
 pub type Game {
+  pub readonly seed: u32,
   rng: Rng,
+  pub readonly round: Int = 1,
   pub readonly phase: Phase,
+  // The fires of every morning that has ended, and how many of them were put out.
+  pub readonly fires: Int = 0,
+  pub readonly caught: Int = 0,
   pub readonly sight: Target = Target { bearing: 120, ridge: :tamarack },
   // The scout whom the player has just tried to send, and who is still out.
   pub readonly refused: Scout? = none,
+  pub is_paused: Bool = false,
+  pub is_fast: Bool = false,
+}
+
+// Storms get worse for the first few rounds. The number of fires is left to chance, so that the
+// player can't tell when they've all been found.
+data Weather { strikes: StrikeCount, least_fires: Size, most_fires: Size, dampness: F64 }
+
+table weather(round: Int) -> Weather {
+  1    => Weather { strikes: 13, least_fires: 2, most_fires: 3, dampness: 0.12 }
+  2    => Weather { strikes: 14, least_fires: 3, most_fires: 4, dampness: 0.16 }
+  3    => Weather { strikes: 15, least_fires: 3, most_fires: 5, dampness: 0.2 }
+  else => Weather { strikes: 16, least_fires: 4, most_fires: 5, dampness: 0.24 }
 }
 
 pub fn Game.new(seed: u32) -> Game {
   var rng = random.new(seed)
+  phase = nightfall(edit rng, 1)
+  Game { seed, rng, phase }
+}
+
+fn nightfall(edit rng: Rng, round: Int) -> Phase {
   land = Land.new(edit rng)
-  storm = Storm.new(edit rng, 9)
-  Game { rng, phase: :night(land, storm) }
+  :night(land, Storm.new(edit rng, weather(round).strikes))
 }
 
 // Moves time on by one step.
@@ -32,10 +54,29 @@ pub fn Game.advance(edit self) {
   }
 
   if @phase is :night(land, storm) and storm.is_over() {
-    @phase = :morning(Morning.new(edit @rng, land, storm, 3, 0.2))
+    forecast = weather(@round)
+    count = @rng.between(forecast.least_fires, forecast.most_fires)
+    @begin(:morning(Morning.new(edit @rng, land, storm, count, forecast.dampness)))
+  } else if @phase is :morning(morning) and morning.is_over() {
+    replay = Replay.new(morning)
+    @fires += replay.stories.size
+    @caught += replay.caught()
+    @begin(:replay(replay))
   }
+}
 
-  if @phase is :morning(morning) and morning.is_over() { @phase = :replay(Replay.new(morning)) }
+pub fn Game.next_round(edit self) {
+  if @phase is not :replay(_) { return }
+  @round += 1
+  @begin(nightfall(edit @rng, @round))
+}
+
+// Each phase starts at its usual pace, so that hurrying through one doesn't spoil the next.
+fn Game.begin(edit self, take phase: Phase) {
+  @phase = phase
+  @refused = none
+  @is_paused = false
+  @is_fast = false
 }
 
 // Moves the sight, which stops at the edges of the view.
@@ -73,9 +114,15 @@ pub fn Game.send_anyone(edit self) {
 }
 
 pub fn Game.wind_replay(edit self, ticks: Int) {
-  if edit @phase is :replay(replay) { replay.wind_by(ticks) }
+  if edit @phase is :replay(replay) {
+    replay.wind_by(ticks)
+    @is_paused = true
+  }
 }
 
 pub fn Game.jump_to_sighting(edit self) {
-  if edit @phase is :replay(replay) { replay.jump_to_sighting() }
+  if edit @phase is :replay(replay) {
+    replay.jump_to_sighting()
+    @is_paused = true
+  }
 }

@@ -23,10 +23,14 @@ table state_glyph(state: State) -> Str {
   :running => "▲"
 }
 
-pub fn show(replay: Replay) {
+pub fn show(replay: Replay, footnote: Str) {
   panels.panorama(replay.morning.strikes, (edit picture) => paint(edit picture, replay))
   ui.with_size(height: :fixed(replay.stories.size + 1), (columns, _) => {
-    legend()
+    ui.row(() => {
+      legend()
+      ui.label("{footnote} ", align: :right, width: :fill)
+    })
+
     for index, story in replay.stories { story_line(index + 1, story, replay.at, columns) }
   })
 }

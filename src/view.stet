@@ -3,7 +3,7 @@ import extra/term_ui as ui
 import ./clock { time_text }
 import ./crew { Scout }
 import ./daylight
-import ./game { Game, Phase }
+import ./game { Game }
 import ./hindsight
 import ./land { Land }
 import ./lightning
@@ -31,40 +31,50 @@ pub fn show(edit game: Game) {
 }
 
 fn play(edit game: Game) {
-  if ui.every("time", step_time(game.phase)) { game.advance() }
+  if not game.is_paused and ui.every("time", step_time(game)) { game.advance() }
+  if ui.is_pressed(:char(' ')) { game.is_paused = not game.is_paused }
+  if ui.is_pressed(:char('f')) { game.is_fast = not game.is_fast }
   if game.phase is :morning(_) { morning_keys(edit game) }
   if game.phase is :replay(_) { replay_keys(edit game) }
   match game.phase {
-    :night(land, storm) => night_screen(land, storm)
+    :night(land, storm) => night_screen(game, land, storm)
     :morning(morning) => morning_screen(game, morning)
-    :replay(replay) => replay_screen(replay)
+    :replay(replay) => replay_screen(game, replay)
   }
 }
 
-fn step_time(phase: Phase) -> Duration {
-  match phase {
-    :night(_, _) => 100ms
-    :morning(_) => 200ms
-    :replay(_) => 60ms
+// Hurrying shortens the steps and skips none, so every strike is still drawn.
+fn step_time(game: Game) -> Duration {
+  (usual, fast) = match game.phase {
+    :night(_, _) => (100ms, 50ms)
+    :morning(_) => (200ms, 33ms)
+    :replay(_) => (60ms, 20ms)
   }
+
+  if game.is_fast { fast } else { usual }
+}
+
+fn heading(game: Game, title: Str, detail: Str) {
+  pace = if game.is_paused { "PAUSED   " } else if game.is_fast { "FAST   " } else { "" }
+  panels.heading(title, "{pace}{detail}")
 }
 
 // The night and the morning have as many rows of text, so that the ridges stay where they were.
 const text_rows = 4
 
-fn night_screen(land: Land, storm: Storm) {
-  panels.heading("Night", storm.log.size.with_noun("strike", "strikes"))
+fn night_screen(game: Game, land: Land, storm: Storm) {
+  heading(game, "Night {game.round}", storm.log.size.with_noun("strike", "strikes"))
   panels.panorama(storm.log, (edit picture) => lightning.paint(edit picture, land, storm))
   ui.column(height: :fixed(text_rows), () => {
     ui.label(" Watch where each bolt lands. The log keeps its bearing, but not its ridge.")
     ui.label(" A bolt that lingers and glows orange is likelier to leave a tree smoldering.")
   })
 
-  panels.key_line([("q", "quit")])
+  panels.key_line([("space", "pause"), ("f", "fast"), ("q", "quit")])
 }
 
 fn morning_screen(game: Game, morning: Morning) {
-  panels.heading("Morning", panels.weather(morning))
+  heading(game, "Morning {game.round}", panels.weather(morning))
   panels.panorama(morning.strikes, (edit picture) => {
     daylight.paint(edit picture, morning)
     sights.paint_sight(edit picture, morning.land, game.sight)
@@ -76,14 +86,27 @@ fn morning_screen(game: Game, morning: Morning) {
     for scout in Scout.all { panels.scout_line(morning, scout) }
   })
 
-  panels.key_line([("arrows", "aim"), ("tab", "next mark"), ("enter", "send"), ("q", "quit")])
+  panels.key_line([
+    ("arrows", "aim"),
+    ("tab", "next mark"),
+    ("enter", "send"),
+    ("space", "pause"),
+    ("f", "fast"),
+    ("q", "quit"),
+  ])
 }
 
-fn replay_screen(replay: Replay) {
+fn replay_screen(game: Game, replay: Replay) {
   caught = "{replay.caught()} of {replay.stories.size} caught"
-  panels.heading("Three days later: {caught}", "replay {time_text(replay.at)}")
-  hindsight.show(replay)
-  panels.key_line([("←→", "wind"), ("tab", "next sighting"), ("q", "quit")])
+  heading(game, "Three days later: {caught}", "replay {time_text(replay.at)}")
+  hindsight.show(replay, "season: {game.caught} of {game.fires}   seed {game.seed}")
+  panels.key_line([
+    ("n", "next storm"),
+    ("←→", "seek"),
+    ("tab", "sightings"),
+    ("space", "pause"),
+    ("q", "quit"),
+  ])
 }
 
 // One column of an 80-column window.
@@ -109,4 +132,5 @@ fn replay_keys(edit game: Game) {
   if ui.is_pressed(:left) or ui.is_pressed(:char('h')) { game.wind_replay(-replay_step) }
   if ui.is_pressed(:right) or ui.is_pressed(:char('l')) { game.wind_replay(replay_step) }
   if ui.is_pressed(:tab) { game.jump_to_sighting() }
+  if ui.is_pressed(:char('n')) { game.next_round() }
 }

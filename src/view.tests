@@ -34,13 +34,14 @@ fn Player.sleep_until_morning(edit self) {
 
 test "each strike is on the screen when it enters the log, and its mark is there in the morning" {
   var player = Player.new(1), bolts = 0
+  _ = player.press(each("", "f"))
   while player.game.phase is :night(_, _) {
     logged = player.logged()
     screen = player.wait()
     if player.logged() > logged and (screen.contains("┃") or screen.contains("✶")) { bolts += 1 }
   }
 
-  expect bolts == 9 and player.look().count("↑") == 9
+  expect bolts == 13 and player.look().count("↑") == 13
 }
 
 test "the morning's clock runs, and wisps rise" {
@@ -127,14 +128,14 @@ test "Tab goes round the marks, and Shift-Tab goes back" {
 
 test "a scout who is out refuses, until the time that the screen gave" {
   var player = at_dawn(1)
-  expect player.press("2").contains("Bo    back 07:30  Due at 270° on Tamarack Ridge by 06:40")
-  expect player.press("2").contains("Bo isn't back until 07:30.")
-  expect player.press(up + "\r\r\r").contains("Bo isn't back until 07:30.")
+  expect player.press("2").contains("Bo    back 07:55  Due at 270° on Tamarack Ridge by 06:40")
+  expect player.press("2").contains("Bo isn't back until 07:55.")
+  expect player.press(up + "\r\r\r").contains("Bo isn't back until 07:55.")
   expect player.morning().crew.trips.map(trip => trip.scout) == [Scout.bo, :ada, :cruz]
 
-  expect player.skip(179).contains("Bo isn't back")
+  expect player.skip(229).contains("Bo isn't back")
   expect player.skip(1).contains("Bo    ready")
-  expect player.press("\r").contains("Bo    back 09:20")
+  expect player.press("\r").contains("Bo    back 10:10")
 }
 
 test "a scout reports a fire on arriving, and not before" {
@@ -157,9 +158,10 @@ test "the replay lists every tree, with when it first showed and how it ended" {
   player.aim_at(root)
   _ = player.press("3")
   screen = player.skip(clock.noon)
-  expect screen.contains("Three days later: 1 of 3 caught")
+  count = player.replay().stories.size
+  expect screen.contains("Three days later: 1 of {count} caught")
   expect screen.contains("Cruz got it {time_text(crew.walk_time(root.ridge()))}")
-  expect screen.count("ran at") == 2
+  expect screen.count("ran at") == count - 1
   for index, story in player.replay().stories {
     start = " {index + 1} {panels.degrees(story.fire.root.bearing)} {story.fire.root.ridge().title}"
     line = screen.lines().first_where(text => text.starts_with(start)) else panic("it's not listed")
@@ -171,8 +173,10 @@ test "the replay lists every tree, with when it first showed and how it ended" {
 
 test "the replay's picture has every tree's number, hidden or not" (seed: u32) {
   var player = at_dawn(seed)
-  scene = player.skip(clock.noon).lines()[1..17].join("")
-  for number in 1..=player.replay().stories.size { expect scene.count("{number}") == 1 }
+  screen = player.skip(clock.noon)
+  count = player.replay().stories.size
+  scene = screen.lines()[1..20 - count].join("")
+  for number in 1..=count { expect scene.count("{number}") == 1 }
 }
 
 test "the replay can be wound both ways" {
@@ -180,4 +184,29 @@ test "the replay can be wound both ways" {
   _ = player.skip(clock.noon)
   expect player.press(right.repeat(3) + left).contains("replay 06:10")
   expect player.press(left.repeat(9)).contains("replay 06:00")
+}
+
+test "Space stops the clock, but scouts can still be sent" {
+  var player = at_dawn(1)
+  expect player.press(" ").contains("PAUSED")
+  for _ in 0..10 { _ = player.wait() }
+  expect player.press("1").contains("Due at") and player.morning().now == 0
+  _ = player.press(" ")
+  _ = player.wait()
+  expect player.morning().now == 1
+}
+
+test "n starts the next round only from the replay, and the season adds up" {
+  var player = at_dawn(1)
+  expect player.press("nf").contains("Morning 1")
+  player.aim_at(player.morning().fires[0].root)
+  _ = player.press("\r")
+  expect not player.skip(clock.noon).contains("FAST")
+  first = player.replay().stories.size
+
+  expect player.press("n").contains("Night 2")
+  player.sleep_until_morning()
+  expect player.look().count("ready") == 3
+  screen = player.skip(clock.noon)
+  expect screen.contains("season: 1 of {first + player.replay().stories.size}")
 }

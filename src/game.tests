@@ -1,0 +1,91 @@
+import ./clock { noon }
+import ./land { Spot }
+
+fn Game.morning(self) -> Morning {
+  :morning(day) = @phase else panic("it isn't morning")
+  day
+}
+
+fn dawn_of_round(seed: u32, round: Int) -> Game {
+  var season = Game.new(seed)
+  while season.round < round or season.phase is :night(_, _) {
+    season.advance()
+    if season.round < round { season.next_round() }
+  }
+
+  season
+}
+
+test "every fire begins where a bolt was on the screen that same night" (seed: u32) {
+  var season = Game.new(seed)
+  for _ in 0..2 {
+    var flashed = Set<Spot>()
+    while season.phase is :night(_, night) {
+      if night.flash() is some(flash) { flashed.add(flash.strike.spot) }
+      season.advance()
+    }
+
+    lit = season.morning().fires
+    expect lit.size >= 2 and lit.all(fire => flashed.has(fire.root))
+    for _ in 0..noon { season.advance() }
+    season.next_round()
+  }
+}
+
+test "a seed gives the same storms, however they're played" {
+  var busy = dawn_of_round(7, 1)
+  busy.send_anyone()
+  for _ in 0..noon { busy.advance() }
+  busy.next_round()
+  while busy.phase is :night(_, _) { busy.advance() }
+  expect busy.morning().fires == dawn_of_round(7, 2).morning().fires
+  expect busy.morning().fires != dawn_of_round(8, 2).morning().fires
+}
+
+// A watcher sends a scout half an hour after a tree's smoke shows. A waiter does so only once the
+// mist has gone. A guesser goes down the log from dawn, bolts that lingered first.
+type Style = watcher | waiter | guesser
+
+// The places to search, in order, each with the earliest time to send someone.
+fn plan(day: Morning, style: Style) -> List<(Int, Spot)> {
+  if style is :guesser {
+    return day.strikes.sorted_by(strike => not strike.lingers).map(strike => (0, strike.spot))
+  }
+
+  earliest = if style is :waiter { 380 } else { 0 }
+  Replay.new(day).stories
+    .filter_map(story => story.first_seen.map(at => (max(at + 60, earliest), story.fire.root)))
+    .sorted_by(((at, _)) => at)
+}
+
+fn percent_caught(round: Int, style: Style) -> Int {
+  var caught = 0, lit = 0
+  for seed in 0..30 {
+    var season = dawn_of_round(u32(seed), round)
+    var day = season.morning()
+    for (at, spot) in plan(day, style) {
+      while not day.is_over() {
+        ready = Scout.all.first_where(scout => day.crew.away_on(scout, day.now) is none)
+        if day.now >= at and ready is some(scout) {
+          day.send(scout, Target { bearing: spot.bearing, ridge: spot.ridge() })
+          break
+        }
+
+        day.advance()
+      }
+    }
+
+    caught += day.fires.count(fire => day.rescue(fire) is not none)
+    lit += day.fires.size
+  }
+
+  100 * caught / lit
+}
+
+test "watching closely beats both guessing and waiting for the mist to clear" {
+  round = each(1, 4)
+  watching = percent_caught(round, :watcher)
+  expect watching >= 80
+  expect percent_caught(round, :guesser) <= watching - 15
+  expect percent_caught(round, :waiter) <= watching - 15
+}
