@@ -1,7 +1,7 @@
 // A season in the tower. This module and those that it imports know nothing about the screen.
 import random { Rng }
 import ./crew { Scout, Target }
-import ./land { Land, Ridge, bearing_count }
+import ./land { Land, Ridge, Spot, bearing_count }
 import ./morning { Morning }
 import ./replay { Replay }
 import ./storm { Storm, StrikeCount }
@@ -19,6 +19,9 @@ pub type Game {
   pub readonly sight: Target = Target { bearing: 120, ridge: :tamarack },
   // The scout whom the player has just tried to send, and who is still out.
   pub readonly refused: Scout? = none,
+  // The strikes of this round that the player wanted to remember.
+  pub readonly flagged: Set<Spot> = Set(),
+  pub is_reading_help: Bool = true,
   pub is_paused: Bool = false,
   pub is_fast: Bool = false,
 }
@@ -68,6 +71,7 @@ pub fn Game.advance(edit self) {
 pub fn Game.next_round(edit self) {
   if @phase is not :replay(_) { return }
   @round += 1
+  @flagged = Set()
   @begin(nightfall(edit @rng, @round))
 }
 
@@ -77,6 +81,13 @@ fn Game.begin(edit self, take phase: Phase) {
   @refused = none
   @is_paused = false
   @is_fast = false
+}
+
+// Flags the latest strike, or takes its flag off.
+pub fn Game.flag_strike(edit self) {
+  :night(_, storm) = @phase else return
+  spot = storm.log.last()?.spot else return
+  if @flagged.has(spot) { _ = @flagged.swap_remove(spot) } else { @flagged.add(spot) }
 }
 
 // Moves the sight, which stops at the edges of the view.

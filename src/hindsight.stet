@@ -3,7 +3,7 @@ import extra/term_ui as ui
 import extra/tui { Style }
 import ./clock { noon, time_text }
 import ./daylight
-import ./land { slope_to }
+import ./land { Spot, slope_to }
 import ./panels
 import ./picture { Cell, Picture, Rgb, rgb }
 import ./replay { Replay, State, Story }
@@ -23,8 +23,8 @@ table state_glyph(state: State) -> Str {
   :running => "▲"
 }
 
-pub fn show(replay: Replay, footnote: Str) {
-  panels.panorama(replay.morning.strikes, (edit picture) => paint(edit picture, replay))
+pub fn show(replay: Replay, flagged: Set<Spot>, footnote: Str) {
+  panels.panorama(replay.morning.strikes, flagged, (edit picture) => paint(edit picture, replay))
   ui.with_size(height: :fixed(replay.stories.size + 1), (columns, _) => {
     ui.row(() => {
       legend()

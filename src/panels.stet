@@ -3,7 +3,7 @@ import extra/term_ui as ui
 import extra/tui { Style }
 import ./clock { ticks_per_minute, time_text }
 import ./crew { Scout, Target, Trip, walk_time }
-import ./land { Bearing, bearing_count }
+import ./land { Bearing, Spot, bearing_count }
 import ./morning { Morning }
 import ./picture { Picture }
 import ./storm { Strike }
@@ -36,7 +36,7 @@ pub fn weather(morning: Morning) -> Text {
 
 // Draws a picture that fills the spare rows, and under it the bearings, with a mark for each
 // strike.
-pub fn panorama(strikes: [Strike], paint: fn(edit Picture)) {
+pub fn panorama(strikes: [Strike], flagged: Set<Spot>, paint: fn(edit Picture)) {
   ui.canvas((edit frame) => {
     rows = Size.of(frame.rows - 2) else return
     var picture = Picture.new(frame.columns, rows)
@@ -51,7 +51,8 @@ pub fn panorama(strikes: [Strike], paint: fn(edit Picture)) {
     }
 
     for strike in strikes {
-      frame.put(picture.column_of(F64(strike.spot.bearing)), rows, "↑", amber)
+      (mark, style) = if flagged.has(strike.spot) { ("!", bad) } else { ("↑", amber) }
+      frame.put(picture.column_of(F64(strike.spot.bearing)), rows, mark, style)
     }
   })
 }

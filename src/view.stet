@@ -1,5 +1,6 @@
 // What the screen shows, and what each key does.
 import extra/term_ui as ui
+import ./briefing
 import ./clock { time_text }
 import ./crew { Scout }
 import ./daylight
@@ -31,9 +32,19 @@ pub fn show(edit game: Game) {
 }
 
 fn play(edit game: Game) {
+  if game.is_reading_help {
+    if ui.is_pressed(:enter) or ui.is_pressed(:escape) or ui.is_pressed(:char('?')) {
+      game.is_reading_help = false
+    }
+
+    return briefing.show()
+  }
+
+  if ui.is_pressed(:char('?')) { game.is_reading_help = true }
   if not game.is_paused and ui.every("time", step_time(game)) { game.advance() }
   if ui.is_pressed(:char(' ')) { game.is_paused = not game.is_paused }
   if ui.is_pressed(:char('f')) { game.is_fast = not game.is_fast }
+  if game.phase is :night(_, _) and ui.is_pressed(:enter) { game.flag_strike() }
   if game.phase is :morning(_) { morning_keys(edit game) }
   if game.phase is :replay(_) { replay_keys(edit game) }
   match game.phase {
@@ -64,18 +75,28 @@ const text_rows = 4
 
 fn night_screen(game: Game, land: Land, storm: Storm) {
   heading(game, "Night {game.round}", storm.log.size.with_noun("strike", "strikes"))
-  panels.panorama(storm.log, (edit picture) => lightning.paint(edit picture, land, storm))
+  panels.panorama(
+    storm.log,
+    game.flagged,
+    (edit picture) => lightning.paint(edit picture, land, storm),
+  )
   ui.column(height: :fixed(text_rows), () => {
-    ui.label(" Watch where each bolt lands. The log keeps its bearing, but not its ridge.")
-    ui.label(" A bolt that lingers and glows orange is likelier to leave a tree smoldering.")
+    ui.label(" The log keeps each bolt's bearing. Remember its ridge.")
+    ui.label(" One that lingers orange is likelier to start a fire.")
   })
 
-  panels.key_line([("space", "pause"), ("f", "fast"), ("q", "quit")])
+  panels.key_line([
+    ("enter", "flag the last strike"),
+    ("space", "pause"),
+    ("f", "fast"),
+    ("?", "help"),
+    ("q", "quit"),
+  ])
 }
 
 fn morning_screen(game: Game, morning: Morning) {
   heading(game, "Morning {game.round}", panels.weather(morning))
-  panels.panorama(morning.strikes, (edit picture) => {
+  panels.panorama(morning.strikes, game.flagged, (edit picture) => {
     daylight.paint(edit picture, morning)
     sights.paint_sight(edit picture, morning.land, game.sight)
     sights.paint_scouts(edit picture, morning, morning.now)
@@ -88,10 +109,11 @@ fn morning_screen(game: Game, morning: Morning) {
 
   panels.key_line([
     ("arrows", "aim"),
-    ("tab", "next mark"),
+    ("tab", "next strike"),
     ("enter", "send"),
     ("space", "pause"),
     ("f", "fast"),
+    ("?", "help"),
     ("q", "quit"),
   ])
 }
@@ -99,7 +121,7 @@ fn morning_screen(game: Game, morning: Morning) {
 fn replay_screen(game: Game, replay: Replay) {
   caught = "{replay.caught()} of {replay.stories.size} caught"
   heading(game, "Three days later: {caught}", "replay {time_text(replay.at)}")
-  hindsight.show(replay, "season: {game.caught} of {game.fires}   seed {game.seed}")
+  hindsight.show(replay, game.flagged, "season: {game.caught} of {game.fires}   seed {game.seed}")
   panels.key_line([
     ("n", "next storm"),
     ("←→", "seek"),

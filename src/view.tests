@@ -3,7 +3,9 @@
 type Player { game: Game, session: ui.Session }
 
 fn Player.new(seed: u32, size: (Int, Int) = (80, 24)) -> Player {
-  Player { game: Game.new(seed), session: ui.Session.new(size) }
+  var player = Player { game: Game.new(seed), session: ui.Session.new(size) }
+  player.game.is_reading_help = false
+  player
 }
 
 fn Player.look(edit self) -> Text {
@@ -209,4 +211,46 @@ test "n starts the next round only from the replay, and the season adds up" {
   expect player.look().count("ready") == 3
   screen = player.skip(clock.noon)
   expect screen.contains("season: 1 of {first + player.replay().stories.size}")
+}
+
+test "the game opens on its help, which fits the smallest window and holds the storm" {
+  var player = Player { game: Game.new(1), session: ui.Session.new((least_columns, least_rows)) }
+  for _ in 0..50 { _ = player.wait() }
+  screen = player.look()
+  expect screen.contains("LIGHTNING") and screen.contains("09:20.") and screen.contains("q: quit")
+  expect not screen.contains("…") and player.logged() == 0
+  expect player.press("\r").contains("Night 1") and player.press("?").contains("LIGHTNING")
+}
+
+test "a flag stays on its strike through the morning, and is gone the next night" {
+  var player = Player.new(1)
+  expect not player.press("\r").contains("!")
+  while player.logged() < 2 { player.game.advance() }
+  expect player.press("\r").count("!") == 1 and player.press("\r").count("!") == 0
+  _ = player.press("\r")
+  player.sleep_until_morning()
+  expect player.look().count("!") == 1
+  expect player.game.flagged.keys() == [player.morning().strikes[1].spot]
+  _ = player.skip(clock.noon)
+  _ = player.press("n")
+  expect player.game.flagged.is_empty()
+}
+
+type Move = key(u8) | idle(u8) | resize(u8, u8)
+
+test "no keys, waits or window sizes break the game" (seed: u32, moves: List<Move>) {
+  var player = at_dawn(seed)
+  for move in moves.first_items(30) {
+    match move {
+      :key(choice) => {
+        events = player.session.active_events()
+        if not events.is_empty() { player.session.send_event(events[choice % events.size]) }
+      }
+      :idle(ticks) => for _ in 0..ticks { player.game.advance() }
+      :resize(columns, rows) => player.session.resize((50 + columns / 4, 14 + rows / 8))
+    }
+
+    _ = player.look()
+    expect player.game.caught <= player.game.fires
+  }
 }

@@ -1,6 +1,4 @@
-// Types into the built program, PROGRAM, on a terminal of its own, and checks what it draws.
-//
-// Keep this to starting, a key or two and quitting. Test whole screens with a ui.Session.
+// Hurries through one round of the built program, PROGRAM, on a terminal of its own.
 import exec
 import net
 import settings
@@ -25,11 +23,19 @@ fn main() {
     input_permit: exec.any_input(),
   }
 
-  // To pass arguments, write "{program} ARG" in place of `program`.
   :started(child) = exec.start(program, options) else panic("it didn't start")
   terminal = Exec.stream(child, :input) else panic("it has no terminal")
   var screen = tui.Pane.new(80, 24, 0)
-  wait_for(terminal, edit screen, "▲")
+  wait_for(terminal, edit screen, "THE MORNING AFTER LIGHTNING")
+  terminal.add("\rf".bytes)
+  wait_for(terminal, edit screen, "13 strikes")
+  wait_for(terminal, edit screen, "Morning 1")
+  terminal.add(" 11".bytes)
+  wait_for(terminal, edit screen, "Ada isn't back until")
+  terminal.add(" f".bytes)
+  wait_for(terminal, edit screen, "Three days later")
+  terminal.add("n".bytes)
+  wait_for(terminal, edit screen, "Night 2")
   terminal.add("q".bytes)
 
   // Read to the end, since it can't end while the terminal's buffer is full.
