@@ -31,10 +31,10 @@ pub type Game {
 data Weather { strikes: StrikeCount, least_fires: Size, most_fires: Size, dampness: F64 }
 
 table weather(round: Int) -> Weather {
-  1    => Weather { strikes: 13, least_fires: 2, most_fires: 3, dampness: 0.12 }
-  2    => Weather { strikes: 14, least_fires: 3, most_fires: 4, dampness: 0.16 }
-  3    => Weather { strikes: 15, least_fires: 3, most_fires: 5, dampness: 0.2 }
-  else => Weather { strikes: 16, least_fires: 4, most_fires: 5, dampness: 0.24 }
+  1    => Weather { strikes: 13, least_fires: 2, most_fires: 3, dampness: 0.2 }
+  2    => Weather { strikes: 14, least_fires: 3, most_fires: 4, dampness: 0.24 }
+  3    => Weather { strikes: 15, least_fires: 3, most_fires: 5, dampness: 0.28 }
+  else => Weather { strikes: 16, least_fires: 4, most_fires: 5, dampness: 0.32 }
 }
 
 pub fn Game.new(seed: u32) -> Game {

@@ -118,10 +118,10 @@ pub fn gather_mist(edit rng: Rng, land: Land, share: F64, lures: [Spot]) -> List
       lures.any(lure => lure.depth == root.depth and (lure.bearing - root.bearing).abs() <= 4)
     if not (is_lure or rng.chance(share)) { continue }
 
-    // Some start before the morning does, so that the first light already finds them rising.
-    from = rng.between(-15, land.sun_arrives(root))
-    until = min(from + draw_length(edit rng), noon)
-    mist.push(Wisp { kind: :mist, root, from: max(from, 0), until })
+    // Mist is thickest at dawn, but a lure is as likely to rise late as early.
+    sun = land.sun_arrives(root)
+    from = rng.between(0, if is_lure or rng.chance(0.6) { sun } else { sun / 5 })
+    mist.push(Wisp { kind: :mist, root, from, until: from + draw_length(edit rng) })
   }
 
   mist
