@@ -2,6 +2,7 @@
 import random
 import extra/term_ui as ui
 import ./land { Land }
+import ./palette { Palette }
 import ./panels
 import ./picture { Picture }
 import ./scenery
@@ -29,7 +30,7 @@ fn land_from(seed: Int) -> Land {
 pub fn show() {
   ui.canvas((edit frame) => {
     if frame.rows < 5 { return }
-    var picture = Picture.new(frame.columns, frame.rows)
+    var picture = Picture.new(frame.columns, frame.rows, Palette.is_coarse())
     scenery.paint(edit picture, backdrop, :day(50))
     picture.draw(edit frame)
   })

@@ -66,7 +66,7 @@ fn paint_puffs(
       behind = cell.color()
       cell = Cell {
         glyph: wisp_glyph(opacity, row + now / 3),
-        ink: behind.toward(color, 0.45 + 0.8 * opacity),
+        ink: if picture.is_coarse { color } else { behind.toward(color, 0.45 + 0.8 * opacity) },
         paper: behind.toward(color, 0.34 * opacity * opacity),
       }
     }

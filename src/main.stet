@@ -7,6 +7,7 @@ import screen_io { ScreenIo }
 import terminal
 import extra/term_ui as ui
 import ./game { Game }
+import ./palette { Colors, Palette }
 import ./view
 
 // The Morning After Lightning: tell smoke from mist, and send your scouts in time.
@@ -22,8 +23,9 @@ const time_to_stop = 5s
 // Takes over the terminal, runs the view until it ends, and then puts the terminal back.
 fn run_on_screen(edit game: Game) -> ui.Ending {
   (ending, received) = terminal.full_screen(time_to_stop, screen => with ScreenIo = screen.io() {
+    colors = Colors { is_true_color: ScreenIo.palette() is :true_color }
     ui.run(edit game, (edit draft, edit provider) => with ui.View = edit provider {
-      view.show(edit draft)
+      with Palette = colors { view.show(edit draft) }
     })
   })
 

@@ -5,6 +5,7 @@ import ./clock { ticks_per_minute, time_text }
 import ./crew { Scout, Target, Trip, walk_time }
 import ./land { Bearing, Spot, bearing_count }
 import ./morning { Morning }
+import ./palette { Palette }
 import ./picture { Picture }
 import ./storm { Strike }
 
@@ -39,7 +40,7 @@ pub fn weather(morning: Morning) -> Text {
 pub fn panorama(strikes: [Strike], flagged: Set<Spot>, paint: fn(edit Picture)) {
   ui.canvas((edit frame) => {
     rows = Size.of(frame.rows - 2) else return
-    var picture = Picture.new(frame.columns, rows)
+    var picture = Picture.new(frame.columns, rows, Palette.is_coarse())
     paint(edit picture)
     picture.draw(edit frame)
 
@@ -99,12 +100,19 @@ fn report(morning: Morning, trip: Trip) -> (Text, Style) {
   }
 }
 
-// Lists keys, each with what it does.
+// Lists keys, each with what it does. A narrow window leaves out the first ones.
 pub fn key_line(keys: [(Str, Str)]) {
-  ui.row(
-    () => for (key, action) in keys {
-      ui.label(" {key}", style: strong)
-      ui.label(" {action} ", style: faint)
+  ui.with_size(height: :fixed(1), (columns, _) => {
+    var shown = keys
+    while shown.sum(((key, action)) => key.char_count() + action.size + 3) > columns {
+      shown = shown[1..]
     }
-  )
+
+    ui.row(
+      () => for (key, action) in shown {
+        ui.label(" {key}", style: strong)
+        ui.label(" {action} ", style: faint)
+      }
+    )
+  })
 }

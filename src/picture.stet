@@ -52,11 +52,22 @@ pub fn scatter(x: Int, y: Int) -> F64 { F64(shading.random(x * 1009 + y)) }
 const top_slope = 110.0
 const bottom_slope = -180.0
 
-pub type Picture { pub readonly columns: Size, pub readonly rows: Size, cells: List<Cell> }
+// A coarse picture is for a terminal with few colors.
+pub type Picture {
+  pub readonly columns: Size,
+  pub readonly rows: Size,
+  pub readonly is_coarse: Bool,
+  cells: List<Cell>,
+}
 
-pub fn Picture.new(columns: Size, rows: Size) -> Picture {
+pub fn Picture.new(columns: Size, rows: Size, is_coarse: Bool = false) -> Picture {
   black = rgb(0.0, 0.0, 0.0)
-  Picture { columns, rows, cells: List.filled(columns * rows, Cell { ink: black, paper: black }) }
+  Picture {
+    columns,
+    rows,
+    is_coarse,
+    cells: List.filled(columns * rows, Cell { ink: black, paper: black }),
+  }
 }
 
 // Returns none for a place outside the picture.

@@ -14,6 +14,14 @@ table forest_color(ridge: Ridge) -> Rgb {
   :divide   => rgb(92.0, 108.0, 146.0)
 }
 
+// The colors in shade and in sun, for a coarse picture. Each is one of a terminal's 256.
+table flat_colors(ridge: Ridge) -> (Rgb, Rgb) {
+  :cedar    => (rgb(28.0, 28.0, 28.0), rgb(48.0, 48.0, 48.0))
+  :tamarack => (rgb(0.0, 95.0, 0.0), rgb(0.0, 135.0, 0.0))
+  :granite  => (rgb(0.0, 95.0, 95.0), rgb(0.0, 135.0, 135.0))
+  :divide   => (rgb(95.0, 95.0, 95.0), rgb(135.0, 95.0, 95.0))
+}
+
 // Trees look smaller with distance.
 table tree_glyphs(ridge: Ridge) -> [Char; 4] {
   :cedar    => ['▲', '▲', '♠', '^']
@@ -32,7 +40,13 @@ pub fn paint(edit picture: Picture, land: Land, light: Light) {
 
 fn cell_at(picture: Picture, land: Land, light: Light, column: Int, row: Int) -> Cell {
   bearing = picture.bearing_at(column)
-  sky = sky_color(light, bearing, F64(row) / F64(picture.rows))
+  sky = if picture.is_coarse and light is :day(_) {
+    rgb(0.0, 95.0, 175.0)
+  } else {
+    sky_color(light, bearing, F64(row) / F64(picture.rows))
+  }
+
+  ground_color = if picture.is_coarse { flat_ground_color } else { shaded_ground_color }
 
   // What each eighth of the cell shows, from the bottom up.
   seen = List.filled_by(8, eighth => {
@@ -48,7 +62,7 @@ fn cell_at(picture: Picture, land: Land, light: Light, column: Int, row: Int) ->
   }
 
   glyph = tree_glyphs(lowest.ridge())[(scatter(column, row) * 4.0).to_int_clamped(0, 3)]
-  Cell { glyph, ink: near.scaled(0.72), paper: near }
+  Cell { glyph, ink: near.scaled(if picture.is_coarse { 0.3 } else { 0.72 }), paper: near }
 }
 
 // `down` is 0 at the top of the picture, and 1 at the bottom.
@@ -71,7 +85,7 @@ fn sky_color(light: Light, bearing: Bearing, down: F64) -> Rgb {
 }
 
 // The ground darkens from a crest down into its valley.
-fn ground_color(land: Land, light: Light, spot: Spot) -> Rgb {
+fn shaded_ground_color(land: Land, light: Light, spot: Spot) -> Rgb {
   climbed = F64(spot.depth % depths_per_ridge) / F64(depths_per_ridge - 1)
   forest = forest_color(spot.ridge()).scaled(0.62 + 0.42 * climbed)
   match light {
@@ -85,6 +99,15 @@ fn ground_color(land: Land, light: Light, spot: Spot) -> Rgb {
       sunlit = gold.toward(forest.scaled(1.08), F64(now - 150) / 400.0)
       shade.toward(sunlit, 0.4 + F64(now - land.sun_arrives(spot)) / 90.0)
     }
+  }
+}
+
+fn flat_ground_color(land: Land, light: Light, spot: Spot) -> Rgb {
+  (shade, sunlit) = flat_colors(spot.ridge())
+  match light {
+    :night(brightness, _) if brightness > 0.0 => shade
+    :night(_, _) => shaded_ground_color(land, light, spot)
+    :day(now) => if now >= land.sun_arrives(spot) { sunlit } else { shade }
   }
 }
 

@@ -123,10 +123,10 @@ fn replay_screen(game: Game, replay: Replay) {
   heading(game, "Three days later: {caught}", "replay {time_text(replay.at)}")
   hindsight.show(replay, game.flagged, "season: {game.caught} of {game.fires}   seed {game.seed}")
   panels.key_line([
-    ("n", "next storm"),
     ("←→", "seek"),
     ("tab", "sightings"),
     ("space", "pause"),
+    ("n", "next storm"),
     ("q", "quit"),
   ])
 }

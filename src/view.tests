@@ -254,3 +254,9 @@ test "no keys, waits or window sizes break the game" (seed: u32, moves: List<Mov
     expect player.game.caught <= player.game.fires
   }
 }
+
+test "a narrow window lists whole keys, and still says how to get help" {
+  var player = Player.new(1, (least_columns, least_rows))
+  player.sleep_until_morning()
+  expect player.look().lines().last()?.trim() == "enter send  space pause  f fast  ? help  q quit"
+}
