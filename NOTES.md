@@ -15,3 +15,17 @@
    reaches them.
 6. A scout who reaches a smoldering tree in time puts it out.
 7. The replay shows me every smoldering tree, and the true time when I could first have seen it.
+
+## Other rules
+- A storm has 13 strikes and leaves 2 or 3 fires in the first round, rising to 16 strikes and 4 or 5
+  fires from the fourth. The player isn't told how many fires there are until the replay.
+- Each round has new ridges. A seed gives the same rounds however they're played.
+- Time stands still while the help is open or the window is too small, and the storm can be hurried
+  but not skipped.
+- Scouts can be sent while the game is paused. They can't be called back or sent on elsewhere.
+- A scout finds a tree in the search area even if it isn't smoking just then, and takes as long
+  whatever is found. One who arrives at the moment that a fire runs is too late.
+- The morning always lasts until noon, so that its end doesn't give away that every fire is out.
+- A tree is first visible when one puff of its pale smoke is in sight, however faint. The black smoke
+  of a fire that has run doesn't count.
+- Pause and fast time end when the night, the morning or the replay does. Seeking pauses the replay.

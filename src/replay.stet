@@ -17,6 +17,9 @@ pub type Replay {
   claim every index in 0..@stories.size { @stories[index].fire == @morning.fires[index] }
 
 pub fn Replay.new(take morning: Morning) -> Replay {
+  claim identical(result.morning, old morning)
+  claim every story in result.stories { story.first_seen == first_seen(result.morning, story.fire) }
+
   stories = morning.fires.map(fire => {
     Story { fire, first_seen: first_seen(morning, fire), rescue: morning.rescue(fire) }
   })
