@@ -1,5 +1,6 @@
 // A season in the tower. This module and those that it imports know nothing about the screen.
 import random { Rng }
+import ./clock { noon }
 import ./crew { Scout, Target }
 import ./land { Land, Ridge, Spot, bearing_count }
 import ./morning { Morning }
@@ -25,6 +26,34 @@ pub type Game {
   pub is_paused: Bool = false,
   pub is_fast: Bool = false,
 }
+  // Nothing but a new round breaks the thread from a storm to its morning and its replay.
+  claim every pub method {
+    if @round == old @round {
+      follows(@phase, old @phase)
+    } else {
+      old @phase is :replay(_) and is_dusk(@phase)
+    }
+  }
+
+// A night in which nothing has been struck yet.
+spec fn is_dusk(phase: Phase) -> Bool { phase is :night(_, storm) and storm.log.is_empty() }
+
+// Whether one step of a round may lead from `earlier` to `later`.
+spec fn follows(later: Phase, earlier: Phase) -> Bool {
+  match earlier {
+    :night(struck, was) => match later {
+      :night(land, storm) => land == struck and storm.follows(was)
+      :morning(morning) => morning.land == struck and morning.strikes == was.log
+      :replay(_) => false
+    }
+    :morning(was) => match later {
+      :night(_, _) => false
+      :morning(morning) => morning.follows(was)
+      :replay(replay) => replay.morning.follows(was) and replay.morning.now == noon
+    }
+    :replay(was) => later is :replay(replay) and replay.morning == was.morning
+  }
+}
 
 // Storms get worse for the first few rounds. The number of fires is left to chance, so that the
 // player can't tell when they've all been found.
@@ -38,6 +67,8 @@ table weather(round: Int) -> Weather {
 }
 
 pub fn Game.new(seed: u32) -> Game {
+  claim is_dusk(result.phase)
+
   var rng = random.new(seed)
   phase = nightfall(edit rng, 1)
   Game { seed, rng, phase }

@@ -1,4 +1,3 @@
-import ./clock { noon }
 import ./land { Spot }
 
 fn Game.morning(self) -> Morning {
@@ -30,6 +29,19 @@ test "every fire begins where a bolt was on the screen that same night" (seed: u
     for _ in 0..noon { season.advance() }
     season.next_round()
   }
+}
+
+test "the morning and its replay are on the ridges that the storm struck" (seed: u32) {
+  var season = Game.new(seed)
+  :night(struck, _) = copy season.phase else panic("a round opens at night")
+  while season.phase is :night(_, _) { season.advance() }
+  expect season.morning().land == struck
+
+  for _ in 0..noon { season.advance() }
+  expect season.phase is :replay(film) and film.morning.land == struck
+
+  season.next_round()
+  expect season.phase is :night(next, _) and next != struck
 }
 
 test "a seed gives the same storms, however they're played" {

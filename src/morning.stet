@@ -23,6 +23,19 @@ pub type Morning {
     any strike in @strikes { strike.spot == fire.root }
   }
 
+  claim every method { @follows(old self) }
+
+// Whether this is the same morning as `earlier`, with only more time gone and more scouts sent.
+pub spec fn Morning.follows(self, earlier: Morning) -> Bool {
+  @land == earlier.land
+    and @wind == earlier.wind
+    and @strikes == earlier.strikes
+    and @fires == earlier.fires
+    and @mist == earlier.mist
+    and @now >= earlier.now
+    and earlier.crew.trips.is_prefix_of(@crew.trips)
+}
+
 // `dampness` is the part of the hollows that give off mist.
 pub fn Morning.new(
   edit rng: Rng,
@@ -31,7 +44,8 @@ pub fn Morning.new(
   count: Size,
   dampness: F64,
 ) -> Morning {
-  claim result.strikes == storm.log
+  claim result.land == old land and result.strikes == storm.log
+  claim result.now == 0 and result.crew.trips.is_empty()
 
   wind = Wind.new(edit rng)
   lit = fires.kindle(edit rng, storm.log, count)

@@ -16,6 +16,9 @@ pub type Replay {
   claim @stories.size == @morning.fires.size
   claim every index in 0..@stories.size { @stories[index].fire == @morning.fires[index] }
 
+  // Watching it changes nothing that happened.
+  claim every method { @morning == old @morning }
+
 pub fn Replay.new(take morning: Morning) -> Replay {
   claim identical(result.morning, old morning)
   claim every story in result.stories { story.first_seen == first_seen(result.morning, story.fire) }

@@ -29,6 +29,13 @@ pub type Storm {
   bolt: Flash? = none,
   dark_for: Int = 0,
 }
+  claim every method { @follows(old self) }
+
+// A strike is only ever logged by putting its bolt on the screen.
+pub spec fn Storm.follows(self, earlier: Storm) -> Bool {
+  @log == earlier.log
+    or (@flash() is some(flash) and flash.age == 0 and @log == earlier.log + [flash.strike])
+}
 
 pub fn Storm.new(edit rng: Rng, count: StrikeCount) -> Storm {
   claim result.log.is_empty()
@@ -50,13 +57,14 @@ pub fn Storm.new(edit rng: Rng, count: StrikeCount) -> Storm {
 // The bolt that's on the screen now.
 pub fn Storm.flash(self) -> Flash? { @bolt }
 
-pub fn Storm.is_over(self) -> Bool { @coming.is_empty() and @bolt is none and @dark_for >= 15 }
+pub fn Storm.is_over(self) -> Bool {
+  // Dawn never cuts a bolt short.
+  claim if result { @flash() is none }
+
+  @coming.is_empty() and @bolt is none and @dark_for >= 15
+}
 
 pub fn Storm.advance(edit self) {
-  // A strike is only ever logged by putting its bolt on the screen.
-  claim @log == old @log
-    or (@flash() is some(flash) and flash.age == 0 and @log == old @log + [flash.strike])
-
   // A bolt stays for its whole length, and no other takes its place.
   claim if (old self).flash() is some(flash) and flash.age < flash.strike.length() - 1 {
     @flash() == some(Flash { ..flash, age: flash.age + 1 })
