@@ -41,7 +41,7 @@ pub fn kindle(edit rng: Rng, strikes: [Strike], count: Size) -> List<Fire> {
 // The wisps that the tree gives off until `end`, when it's put out or runs.
 pub fn Fire.smoke(self, end: Tick) -> List<Wisp> {
   claim every wisp in result {
-    wisp.kind is :smoke and wisp.root == @root and wisp.until <= end
+    wisp.kind is :smoke and wisp.root == @root and @wakes_at <= wisp.from and wisp.until <= end
   }
 
   var smoke = List<Wisp>(), from: Int = @wakes_at

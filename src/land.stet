@@ -100,6 +100,14 @@ pub fn Land.sun_arrives(self, spot: Spot) -> Int {
 
 // A hollow is low on its ridge, and is the lowest ground for some way to either side.
 pub fn Land.is_hollow(self, spot: Spot) -> Bool {
+  claim if result {
+    1 <= spot.depth % depths_per_ridge <= 5 and every bearing: Bearing {
+      if (bearing - spot.bearing).abs() <= 2 {
+        @profiles[bearing][spot.depth] >= @profiles[spot.bearing][spot.depth]
+      }
+    }
+  }
+
   if not (1 <= spot.depth % depths_per_ridge <= 5) { return false }
   if not (hollow_width <= spot.bearing < bearing_count - hollow_width) { return false }
   for bearing in spot.bearing - hollow_width..=spot.bearing + hollow_width {

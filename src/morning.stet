@@ -23,6 +23,9 @@ pub type Morning {
     any strike in @strikes { strike.spot == fire.root }
   }
 
+  // Mist rises from the hollows of this land.
+  claim every wisp in @mist { wisp.kind is :mist and @land.is_hollow(wisp.root) }
+
   claim every method { @follows(old self) }
 
 // Whether this is the same morning as `earlier`, with only more time gone and more scouts sent.
@@ -118,6 +121,24 @@ pub fn Morning.air(self, at: Tick) -> Air {
   claim every puff in result.mist { @land.can_see(puff.spot, puff.height) }
   claim every puff in result.smoke { @land.can_see(puff.spot, puff.height) }
   claim every puff in result.blazes { @land.can_see(puff.spot, puff.height) }
+
+  // All of it is on the morning's one wind. Mist comes from hollows, and smoke from fires.
+  claim every puff in result.mist {
+    any wisp in @mist { puff.is_from(wisp, @land, @wind, at) }
+  }
+
+  claim every puff in result.smoke {
+    any fire in @fires {
+      any born in fire.wakes_at..@smolders_until(fire) { puff.left(fire.root, born, @wind, at) }
+    }
+  }
+
+  claim every puff in result.blazes {
+    any fire in @fires {
+      @rescue(fire) is none
+        and any born in fire.runs_at..noon { puff.left(fire.root, born, @wind, at) }
+    }
+  }
 
   smoke = @fires.flat_map(fire => fire.smoke(@smolders_until(fire)))
   blazes = @fires.filter(fire => @rescue(fire) is none).map(fire => fire.blaze())

@@ -64,3 +64,21 @@ test "sending a scout changes nothing in the air until they arrive" (seed: u32, 
   last_moment = min(day.crew.trips[0].arrives() - 1, noon)
   expect day.air(last_moment) == untouched.air(last_moment)
 }
+
+test "the morning's wind carries its mist, its smoke and a blaze the same way" {
+  (speed, side) = each((20, 1), (-20, -1))
+  day = one_fire()
+  root = day.fires[0].root
+  hollow = day.land.hollows().first_where(spot => spot.bearing > 100 and spot.ridge() is :cedar)
+    else panic("every ridge has hollows")
+  mist = Wisp { kind: :mist, root: hollow, from: 0, until: 30 }
+  windy = Morning { ..day, wind: Wind.of(_ => speed), mist: [mist] }
+
+  for (puffs, start) in [
+    (windy.air(40).mist, hollow),
+    (windy.air(40).smoke, root),
+    (windy.air(440).blazes.filter(puff => puff.density < 90), root),
+  ] {
+    expect puffs.size >= 30 and puffs.all(puff => (puff.spot.bearing - start.bearing) * side >= 3)
+  }
+}

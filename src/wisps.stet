@@ -1,7 +1,7 @@
 // Wisps of mist and smoke. A wisp is a string of puffs that leave one root for a while. Where a
 // puff is follows from the time alone, so any moment of the morning can be shown again.
 import random { Rng }
-import ./clock { Tick, noon }
+import ./clock { Tick, noon, ticks_per_minute }
 import ./land { Bearing, Height, Land, Spot, distance }
 import ./wind { Wind }
 
@@ -33,9 +33,29 @@ type Strand = Int where 0 <= it < strand_count
 // Bearings in a radian.
 const bearings_per_radian = 115
 
+// The bearing to which the wind, and a small eddy, have taken a puff since it left its root.
+pub spec fn blown_to(root: Spot, wind: Wind, born: Tick, wander: Int, now: Tick) -> Int {
+  meters = wind.speeds[min(born, now)..now].sum() + wander * (now - born)
+  root.bearing + meters * 115 / distance(root.depth)
+}
+
+// Whether this puff left `root` at `born`, and has gone where this wind took it.
+pub spec fn Puff.left(self, root: Spot, born: Tick, wind: Wind, now: Tick) -> Bool {
+  born <= now < born + puff_life
+    and @spot.depth == root.depth
+    and any wander in -4..=4 { @spot.bearing == blown_to(root, wind, born, wander, now) }
+}
+
+// Whether this puff is one of that wisp's.
+pub spec fn Puff.is_from(self, wisp: Wisp, land: Land, wind: Wind, now: Tick) -> Bool {
+  (wisp.kind is :smoke or now < land.sun_arrives(wisp.root) + 20 * ticks_per_minute)
+    and any born in wisp.from..wisp.until { @left(wisp.root, born, wind, now) }
+}
+
 // Returns the puff that left the root at `born`, unless it's gone or the lookout can't see it.
 fn Wisp.puff(self, land: Land, wind: Wind, born: Tick, strand: Strand, now: Tick) -> Puff? {
   claim if result is some(puff) { land.can_see(puff.spot, puff.height) }
+  claim if result is some(puff) { puff.is_from(self, land, wind, now) }
   claim if result is some(puff) {
     spec carried = wind.speeds[born..now].sum() + eddy(@root, born, strand) * (now - born)
     puff.spot.depth == @root.depth
@@ -52,6 +72,7 @@ fn Wisp.puff(self, land: Land, wind: Wind, born: Tick, strand: Strand, now: Tick
   sideways = wind.drift(born, now) + eddy(@root, born, strand) * age
   bearing = try Bearing.of(@root.bearing + sideways * bearings_per_radian / distance(@root.depth))
   spot = Spot { bearing, depth: @root.depth }
+  prove bearing == blown_to(@root, wind, born, eddy(@root, born, strand), now)
   height = land.height(@root) + age * lift(born)
   if land.can_see(spot, height) { Puff { spot, height, density } } else { none }
 }
@@ -94,6 +115,9 @@ fn eddy(root: Spot, born: Tick, strand: Strand) -> Int {
 // Returns the puffs of these wisps that the lookout can see.
 pub fn in_sight(wisps: [Wisp], land: Land, wind: Wind, now: Tick) -> List<Puff> {
   claim every puff in result { land.can_see(puff.spot, puff.height) }
+  claim every puff in result {
+    any wisp in wisps { puff.is_from(wisp, land, wind, now) }
+  }
 
   var puffs = List<Puff>()
   for wisp in wisps {
