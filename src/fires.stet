@@ -11,6 +11,11 @@ pub data Fire { root: Spot, wakes_at: Tick, breath: Span, rest: Span, runs_at: T
 
 type Span = Int where 1 <= it <= 60
 
+// It smokes by 07:15, rests for 15 minutes at most, and runs between 09:20 and 11:20.
+pub spec fn Fire.is_fair(self) -> Bool {
+  @wakes_at <= 150 and @rest <= 30 and 400 <= @runs_at <= 640
+}
+
 // How many times likelier a bolt that lingered is to start a fire.
 const lingering_odds = 3.0
 
@@ -20,6 +25,7 @@ pub fn kindle(edit rng: Rng, strikes: [Strike], count: Size) -> List<Fire> {
     any strike in strikes { strike.spot == fire.root }
   }
 
+  claim every fire in result { fire.is_fair() }
   claim result.size == min(count, strikes.size)
 
   var unlit = copy strikes, fires = List<Fire>()
@@ -44,8 +50,21 @@ pub fn Fire.smoke(self, end: Tick) -> List<Wisp> {
     wisp.kind is :smoke and wisp.root == @root and @wakes_at <= wisp.from and wisp.until <= end
   }
 
+  // It keeps coming back: the tree is never quiet for longer than its rest.
+  claim every at in @wakes_at..end {
+    any wisp in result {
+      wisp.from < wisp.until and wisp.from <= at < wisp.until + @rest
+    }
+  }
+
   var smoke = List<Wisp>(), from: Int = @wakes_at
   while from < end {
+    invariant every at in @wakes_at..min(from, end) {
+      any wisp in smoke {
+        wisp.from < wisp.until and wisp.from <= at < wisp.until + @rest
+      }
+    }
+
     smoke.push(Wisp { kind: :smoke, root: @root, from, until: min(from + @breath, end) })
     from += @breath + @rest
   }

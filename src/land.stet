@@ -20,6 +20,9 @@ pub type Bearing = Int where 0 <= it < bearing_count
 pub type Depth = Int where 0 <= it < depth_count
 pub type Height = Int where -10_000 <= it <= 10_000
 
+// The ground stays low enough that anything rising from it still has a Height.
+type Elevation = Int where -9_000 <= it <= 9_000
+
 // Each ridge takes in the valley in front of it, so it runs from one crest to the next.
 pub table Ridge | title: Str       | crest_slope: F64 {
   cedar         | "Cedar Ridge"    | -128.0
@@ -40,7 +43,7 @@ pub fn slope_to(depth: Depth, height: Height) -> F64 {
 }
 
 // The ground along one bearing, from near to far.
-type Profile = [Height; depth_count]
+type Profile = [Elevation; depth_count]
 
 pub type Land { profiles: List<Profile> } where profiles.size == bearing_count
 
@@ -164,7 +167,7 @@ pub fn Land.new(edit rng: Rng) -> Land {
   Land { profiles }
 }
 
-fn height_at(depth: Depth, slope: F64) -> Height {
+fn height_at(depth: Depth, slope: F64) -> Elevation {
   rise = slope * F64(distance(depth)) / 1000.0
   eye_height + (rise.round().to_int() else panic("a slope is a small number"))
 }

@@ -14,7 +14,7 @@ test "a rising look meets each ridge in turn, and then the sky" (seed: u32, bear
 }
 
 // Flat ground at 1,000 m, with one wall across it, 5 km out.
-fn walled(wall: Height) -> Land {
+fn walled(wall: Elevation) -> Land {
   var profile: Profile = [1000; depth_count]
   profile[5] = wall
   Land { profiles: List.filled(bearing_count, profile) }

@@ -23,6 +23,8 @@ pub type Morning {
     any strike in @strikes { strike.spot == fire.root }
   }
 
+  claim every fire in @fires { fire.is_fair() }
+
   // Mist rises from the hollows of this land.
   claim every wisp in @mist { wisp.kind is :mist and @land.is_hollow(wisp.root) }
 
@@ -109,9 +111,22 @@ pub fn Morning.finding(self, trip: Trip) -> Finding {
   if there.is_empty() { :nothing } else { :already_out }
 }
 
-// Whether any of this tree's pale smoke is in sight.
+// This tree's pale smoke, as far as it's in sight. The morning's air and the replay both use this.
+pub fn Morning.smoke_from(self, fire: Fire, at: Tick) -> List<Puff> {
+  claim every puff in result { @land.can_see(puff.spot, puff.height) }
+  claim every puff in result {
+    any born in fire.wakes_at..@smolders_until(fire) { puff.left(fire.root, born, @wind, at) }
+  }
+
+  claim every wisp in fire.smoke(@smolders_until(fire)) { wisp.is_all_in(result, @land, @wind, at) }
+
+  wisps.in_sight(fire.smoke(@smolders_until(fire)), @land, @wind, at)
+}
+
 pub fn Morning.shows_smoke(self, fire: Fire, at: Tick) -> Bool {
-  not wisps.in_sight(fire.smoke(@smolders_until(fire)), @land, @wind, at).is_empty()
+  claim result == (@smoke_from(fire, at).size > 0)
+
+  not @smoke_from(fire, at).is_empty()
 }
 
 // All that the lookout can see in the air at one time.
@@ -140,11 +155,21 @@ pub fn Morning.air(self, at: Tick) -> Air {
     }
   }
 
-  smoke = @fires.flat_map(fire => fire.smoke(@smolders_until(fire)))
+  // None of it is left out.
+  claim every wisp in @mist { wisp.is_all_in(result.mist, @land, @wind, at) }
+  claim result.smoke == @fires.flat_map(fire => @smoke_from(fire, at))
+  claim every fire in @fires {
+    if @rescue(fire) is none { fire.blaze().is_all_in(result.blazes, @land, @wind, at) }
+  }
+
   blazes = @fires.filter(fire => @rescue(fire) is none).map(fire => fire.blaze())
+  prove every fire in @fires {
+    if @rescue(fire) is none { blazes.has(fire.blaze()) }
+  }
+
   Air {
     mist: wisps.in_sight(@mist, @land, @wind, at),
-    smoke: wisps.in_sight(smoke, @land, @wind, at),
+    smoke: @fires.flat_map(fire => @smoke_from(fire, at)),
     blazes: wisps.in_sight(blazes, @land, @wind, at),
   }
 }

@@ -54,6 +54,7 @@ pub spec fn Puff.is_from(self, wisp: Wisp, land: Land, wind: Wind, now: Tick) ->
 
 // Returns the puff that left the root at `born`, unless it's gone or the lookout can't see it.
 fn Wisp.puff(self, land: Land, wind: Wind, born: Tick, strand: Strand, now: Tick) -> Puff? {
+  claim never panics
   claim if result is some(puff) { land.can_see(puff.spot, puff.height) }
   claim if result is some(puff) { puff.is_from(self, land, wind, now) }
   claim if result is some(puff) {
@@ -62,7 +63,27 @@ fn Wisp.puff(self, land: Land, wind: Wind, born: Tick, strand: Strand, now: Tick
       and puff.spot.bearing == @root.bearing + carried * bearings_per_radian / distance(@root.depth)
   }
 
+  claim if result is some(puff) {
+    puff.height == land.height(@root) + (now - born) * lift(born)
+  }
+
   claim if @kind is :mist and now >= land.sun_arrives(@root) + burn_off { result is none }
+
+  // Nothing else hides a puff but the land, the edge of the view and the sun's work on mist.
+  claim if @from <= born < @until
+      and born <= now < born + puff_life
+      and (@kind is :smoke or now <= land.sun_arrives(@root)) {
+    every spot: Spot {
+      every height: Height {
+        if spot.depth == @root.depth
+            and spot.bearing == blown_to(@root, wind, born, eddy(@root, born, strand), now)
+            and height == land.height(@root) + (now - born) * lift(born)
+            and land.can_see(spot, height) {
+          result is some(puff) and puff.density == 100 - (now - born)
+        }
+      }
+    }
+  }
 
   age = now - born
   if not (@from <= born < @until and 0 <= age < puff_life) { return none }
@@ -93,6 +114,20 @@ pub proof fn mist_and_smoke_move_alike(
   }
 }
 
+// Until the sun reaches its root, nothing about a puff tells whether it's mist or smoke.
+pub proof fn mist_and_smoke_look_alike(
+  land: Land,
+  wind: Wind,
+  wisp: Wisp,
+  born: Tick,
+  strand: Strand,
+  now: Tick,
+) {
+  require now <= land.sun_arrives(wisp.root)
+  claim Wisp { ..wisp, kind: :mist }.puff(land, wind, born, strand, now)
+    == Wisp { ..wisp, kind: :smoke }.puff(land, wind, born, strand, now)
+}
+
 // This falls from `burn_off` to 0 as the sun dries up mist. The sun does nothing to smoke.
 fn Wisp.strength(self, land: Land, now: Tick) -> Int {
   match @kind {
@@ -103,13 +138,42 @@ fn Wisp.strength(self, land: Land, now: Tick) -> Int {
 
 // Meters that a puff rises in a tick. Warmer air lifts it faster, so that later smoke may clear a
 // ridge that hid it at dawn.
-fn lift(born: Tick) -> Int { 6 + born / 150 }
+fn lift(born: Tick) -> Int {
+  claim 6 <= result <= 10
+
+  6 + born / 150
+}
 
 // A puff's own small wander, in meters a tick, which spreads a wisp as it rises.
 fn eddy(root: Spot, born: Tick, strand: Strand) -> Int {
   claim -4 <= result <= 4
 
   (root.bearing + born * 4 + strand * 3) % 9 - 4
+}
+
+// Whether these puffs include all that the lookout can see of this wisp.
+pub spec fn Wisp.is_all_in(self, puffs: [Puff], land: Land, wind: Wind, now: Tick) -> Bool {
+  @is_in_before(noon + 1, 0, puffs, land, wind, now)
+}
+
+// The same, for the puffs that left before one strand of one tick.
+spec fn Wisp.is_in_before(
+  self,
+  tick: Int,
+  next: Int,
+  puffs: [Puff],
+  land: Land,
+  wind: Wind,
+  now: Tick,
+) -> Bool {
+  every born in 0..=noon {
+    every strand in 0..strand_count {
+      if (born < tick or (born == tick and strand < next))
+          and @puff(land, wind, born, strand, now) is some(puff) {
+        puffs.has(puff)
+      }
+    }
+  }
 }
 
 // Returns the puffs of these wisps that the lookout can see.
@@ -119,10 +183,20 @@ pub fn in_sight(wisps: [Wisp], land: Land, wind: Wind, now: Tick) -> List<Puff> 
     any wisp in wisps { puff.is_from(wisp, land, wind, now) }
   }
 
+  claim every wisp in wisps { wisp.is_all_in(result, land, wind, now) }
+
   var puffs = List<Puff>()
-  for wisp in wisps {
+  for index, wisp in wisps {
+    invariant every done in 0..index { wisps[done].is_all_in(puffs, land, wind, now) }
+
     for born in max(wisp.from, now - puff_life + 1)..min(wisp.until, now + 1) {
+      invariant every done in 0..index { wisps[done].is_all_in(puffs, land, wind, now) }
+      invariant wisp.is_in_before(born, 0, puffs, land, wind, now)
+
       for strand in 0..strand_count {
+        invariant every done in 0..index { wisps[done].is_all_in(puffs, land, wind, now) }
+        invariant wisp.is_in_before(born, strand, puffs, land, wind, now)
+
         if wisp.puff(land, wind, born, strand, now) is some(puff) { puffs.push(puff) }
       }
     }
