@@ -1,5 +1,5 @@
 // The scouts, and the trips that they're sent on.
-import ./clock { Tick }
+import ./clock { Tick, ticks_per_minute }
 import ./land { Bearing, Ridge, Spot }
 
 pub table Scout | title: Str {
@@ -17,6 +17,9 @@ const search_time = 70
 pub data Target { bearing: Bearing, ridge: Ridge }
 
 pub fn Target.covers(self, spot: Spot) -> Bool {
+  // That's three degrees to each side, from the valley in front of the ridge up to its crest.
+  claim result == (-6 <= spot.bearing - @bearing <= 6 and 0 <= spot.depth - 8 * Int(@ridge) < 8)
+
   spot.ridge() == @ridge and (spot.bearing - @bearing).abs() <= search_width
 }
 
@@ -36,6 +39,7 @@ pub fn Trip.turns_back(self) -> Int { @arrives() + search_time }
 
 pub fn Trip.returns(self) -> Int {
   claim @leaves < @arrives() < result and result - @arrives() > @arrives() - @leaves
+  claim 95 * ticks_per_minute <= result - @leaves <= 165 * ticks_per_minute
 
   @turns_back() + walk_time(@target.ridge)
 }
@@ -51,8 +55,14 @@ pub type Crew { pub readonly trips: List<Trip> = [] }
 
 pub fn Crew.new() -> Crew { Crew {} }
 
+pub spec fn Crew.is_back(self, scout: Scout, now: Tick) -> Bool {
+  every trip in @trips { trip.scout != scout or trip.returns() <= now }
+}
+
 // The trip that this scout hasn't yet returned from.
 pub fn Crew.away_on(self, scout: Scout, now: Tick) -> Trip? {
+  claim (result is none) == @is_back(scout, now)
+
   @trips.first_where(trip => trip.scout == scout and now < trip.returns())
 }
 

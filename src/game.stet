@@ -1,7 +1,7 @@
 // A season in the tower. This module and those that it imports know nothing about the screen.
 import random { Rng }
 import ./clock { noon }
-import ./crew { Scout, Target }
+import ./crew { Scout, Target, Trip }
 import ./land { Land, Ridge, Spot, bearing_count }
 import ./morning { Morning }
 import ./replay { Replay }
@@ -141,7 +141,23 @@ pub fn Game.aim_at_mark(edit self, is_rightward: Bool) {
   }
 }
 
+// Whether the morning's only new trip is this scout's, who leaves now for the ground in the sight.
+spec fn Game.has_sent(self, scout: Scout, was: Morning) -> Bool {
+  @phase is :morning(morning)
+    and morning.crew.trips == was.crew.trips + [Trip { scout, target: @sight, leaves: was.now }]
+    and @refused is none
+}
+
 pub fn Game.send(edit self, scout: Scout) {
+  claim @sight == old @sight
+  claim if old @phase is :morning(was) {
+    if was.crew.is_back(scout, was.now) {
+      @has_sent(scout, was)
+    } else {
+      @phase == old @phase and @refused == scout
+    }
+  }
+
   if edit @phase is :morning(morning) {
     @refused = none
     morning.send(scout, @sight) catch _ { @refused = scout }
@@ -150,6 +166,11 @@ pub fn Game.send(edit self, scout: Scout) {
 
 // Sends the first scout who is ready. If none is, it's the one who is due back first who refuses.
 pub fn Game.send_anyone(edit self) {
+  claim @sight == old @sight
+  claim if old @phase is :morning(was) and any scout: Scout { was.crew.is_back(scout, was.now) } {
+    any scout: Scout { @has_sent(scout, was) }
+  }
+
   :morning(morning) = @phase else return
   soonest = Scout.all.min_by(scout => morning.crew.away_on(scout, morning.now)?.returns() else 0)
   @send(soonest else panic("there are scouts"))

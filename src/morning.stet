@@ -61,6 +61,8 @@ pub fn Morning.new(
 }
 
 pub fn Morning.advance(edit self) {
+  claim @now == min(old @now + 1, noon) and @crew == old @crew
+
   if @now < noon { @now += 1 }
 }
 
@@ -71,6 +73,8 @@ pub fn Morning.send(edit self, scout: Scout, target: Target) {
   claim if succeeds {
     @crew.trips == old @crew.trips + [Trip { scout, target, leaves: @now }]
   }
+
+  claim if fails { self == old self }
 
   @crew.send(scout, target, @now)
 }
@@ -97,6 +101,14 @@ pub fn Morning.rescue(self, fire: Fire) -> Trip? {
 
 // When the tree stops smoldering, one way or the other.
 pub fn Morning.smolders_until(self, fire: Fire) -> Tick {
+  claim result <= fire.runs_at
+  claim every trip in @crew.trips {
+    if trip.target.covers(fire.root) { result <= trip.arrives() }
+  }
+
+  claim result == fire.runs_at
+    or any trip in @crew.trips { trip.target.covers(fire.root) and trip.arrives() == result }
+
   if @rescue(fire) is some(trip) { trip.arrives() } else { fire.runs_at }
 }
 
@@ -104,6 +116,18 @@ pub type Finding = put_out(Size) | too_late | already_out | nothing
 
 // What a scout comes upon at the end of this trip.
 pub fn Morning.finding(self, trip: Trip) -> Finding {
+  claim (result is :nothing) == every fire in @fires { not trip.target.covers(fire.root) }
+  claim (result is :put_out(_)) == any fire in @fires { @rescue(fire) == trip }
+  claim if result is :already_out {
+    every fire in @fires {
+      if trip.target.covers(fire.root) { @rescue(fire) is not none }
+    }
+  }
+
+  claim if result is :too_late {
+    any fire in @fires { trip.target.covers(fire.root) and @rescue(fire) is none }
+  }
+
   there = @fires.filter(fire => trip.target.covers(fire.root))
   put_out = there.count(fire => @rescue(fire) == trip)
   if put_out > 0 { return :put_out(put_out) }

@@ -82,3 +82,15 @@ test "the morning's wind carries its mist, its smoke and a blaze the same way" {
     expect puffs.size >= 30 and puffs.all(puff => (puff.spot.bearing - start.bearing) * side >= 3)
   }
 }
+
+test "one search puts out every tree that it covers" {
+  roots = [114, 126, 127].map(bearing => land.Spot { bearing, depth: 3 })
+  var day = Morning {
+    ..dawn(1),
+    strikes: roots.map(spot => Strike { spot, lingers: true }),
+    fires: roots.map(root => Fire { ..one_fire().fires[0], root }),
+  }
+
+  expect day.send_at(0, :ada, on_the_fire) == :put_out(2)
+  expect day.fires.map(fire => day.smolders_until(fire)) == [60, 60, 400]
+}
