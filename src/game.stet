@@ -81,6 +81,18 @@ fn nightfall(edit rng: Rng, round: Int) -> Phase {
 
 // Moves time on by one step.
 pub fn Game.advance(edit self) {
+  // The morning goes a tick at a time, sends nobody by itself, and gives way to its replay at noon.
+  claim if old @phase is :morning(was) {
+    match @phase {
+      :night(_, _) => false
+      :morning(morning) => morning.now == was.now + 1 < noon and morning.crew == was.crew
+      :replay(replay) => was.now + 1 >= noon
+        and replay.morning.crew == was.crew
+        and @fires == old @fires + was.fires.size
+        and @caught == old @caught + replay.caught()
+    }
+  }
+
   match edit @phase {
     :night(_, storm) => storm.advance()
     :morning(morning) => morning.advance()

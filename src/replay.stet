@@ -16,12 +16,17 @@ pub type Replay {
   claim @stories.size == @morning.fires.size
   claim every index in 0..@stories.size { @stories[index].fire == @morning.fires[index] }
 
+  // Each has its true first sighting and its true ending.
+  claim every story in @stories {
+    story.first_seen == first_seen(@morning, story.fire)
+      and story.rescue == @morning.rescue(story.fire)
+  }
+
   // Watching it changes nothing that happened.
   claim every method { @morning == old @morning }
 
 pub fn Replay.new(take morning: Morning) -> Replay {
   claim identical(result.morning, old morning)
-  claim every story in result.stories { story.first_seen == first_seen(result.morning, story.fire) }
 
   stories = morning.fires.map(fire => {
     Story { fire, first_seen: first_seen(morning, fire), rescue: morning.rescue(fire) }
@@ -46,7 +51,11 @@ fn first_seen(morning: Morning, fire: Fire) -> Tick? {
   none
 }
 
-pub fn Replay.caught(self) -> Size { @stories.count(story => story.rescue is not none) }
+pub fn Replay.caught(self) -> Size {
+  claim result == @morning.fires.count(fire => @morning.rescue(fire) is not none)
+
+  @stories.count(story => story.rescue is not none)
+}
 
 // Winds forward or back, as far as dawn or noon.
 pub fn Replay.wind_by(edit self, ticks: Int) { @at = (@at + ticks).clamp(0, noon) }

@@ -58,3 +58,30 @@ test "jumping visits each first sighting in order" {
     expect film.at == at
   }
 }
+
+data Errand { leaves: Tick, tree: u8 }
+
+// The replay works from all of the morning's trips, which the lookout hadn't all sent at the time.
+test "the replay's sightings are those of a lookout who watched while sending scouts" (
+  seed: u32,
+  errands: [Errand; 3],
+) {
+  var day = dawn(seed), seen = Map<Spot, Int>()
+  while not day.is_over() {
+    for index, errand in errands {
+      if errand.leaves / 2 != day.now { continue }
+      root = day.fires[errand.tree % day.fires.size].root
+      day.send(crew.Scout.all[index], Target { bearing: root.bearing, ridge: root.ridge() })
+    }
+
+    for fire in day.fires {
+      if not seen.has(fire.root) and not day.smoke_from(fire, day.now).is_empty() {
+        seen[fire.root] = day.now
+      }
+    }
+
+    day.advance()
+  }
+
+  for story in Replay.new(day).stories { expect story.first_seen == seen.get(story.fire.root) }
+}
