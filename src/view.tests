@@ -1,37 +1,9 @@
-// A Session runs the view with no terminal.
-
-type Player { game: Game, session: ui.Session }
-
-fn Player.new(seed: u32, size: (Int, Int) = (80, 24)) -> Player {
-  var player = Player { game: Game.new(seed), session: ui.Session.new(size) }
-  player.game.is_reading_help = false
-  player
-}
-
-fn Player.look(edit self) -> Text {
-  @session.render((edit provider) => with ui.View = edit provider { show(edit @game) }).text()
-}
-
-// Waits for the next timer, and returns the screen.
-fn Player.wait(edit self) -> Text {
-  _ = @look()
-  @session.advance(@session.next_timeout() else 1s)
-  @look()
-}
+import ./players { Player, at_dawn, back_tab, down, left, right, up }
 
 test "the screen shows trees and the keys" {
   var player = Player.new(1)
   screen = player.look()
   expect screen.contains("▲") and screen.contains("quit")
-}
-
-fn Player.logged(self) -> Int {
-  if @game.phase is :night(_, storm) { storm.log.size } else { 0 }
-}
-
-// Lets the storm pass without drawing it.
-fn Player.sleep_until_morning(edit self) {
-  while @game.phase is :night(_, _) { @game.advance() }
 }
 
 test "each strike is on the screen when it enters the log, and its mark is there in the morning" {
@@ -71,39 +43,6 @@ test "the storm waits while the window is too small to show it" {
     for _ in 0..20 { _ = player.wait() }
     expect player.logged() == 1
   }
-}
-
-const up = "\x1b[A"
-const down = "\x1b[B"
-const right = "\x1b[C"
-const left = "\x1b[D"
-const back_tab = "\x1b[Z"
-
-fn Player.press(edit self, keys: Str) -> Text {
-  @session.send_keys(keys)
-  @look()
-}
-
-fn Player.morning(self) -> Morning {
-  :morning(day) = @game.phase else panic("it isn't morning")
-  day
-}
-
-fn Player.skip(edit self, ticks: Int) -> Text {
-  for _ in 0..ticks { @game.advance() }
-  @look()
-}
-
-fn at_dawn(seed: u32) -> Player {
-  var player = Player.new(seed)
-  player.sleep_until_morning()
-  player
-}
-
-// Aims by keys alone.
-fn Player.aim_at(edit self, spot: land.Spot) {
-  while @game.sight.bearing != spot.bearing { _ = @press("\t") }
-  _ = @press(down.repeat(3) + up.repeat(Int(spot.ridge())))
 }
 
 test "the arrows move the sight, which stops at the edges" {
@@ -147,11 +86,6 @@ test "a scout reports a fire on arriving, and not before" {
   _ = player.press("\r")
   expect not player.skip(crew.walk_time(root.ridge()) - 1).contains("Put out")
   expect player.skip(1).contains("Put out a smoldering tree")
-}
-
-fn Player.replay(self) -> Replay {
-  :replay(film) = @game.phase else panic("it isn't the replay")
-  film
 }
 
 test "the replay lists every tree, with when it first showed and how it ended" {

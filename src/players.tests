@@ -1,0 +1,73 @@
+// A player for tests, who runs the view in a Session with no terminal.
+import extra/term_ui as ui
+import ./game { Game }
+import ./land { Spot }
+import ./morning { Morning }
+import ./replay { Replay }
+import ./view
+
+pub data Player { game: Game, session: ui.Session }
+
+pub fn Player.new(seed: u32, size: (Int, Int) = (80, 24)) -> Player {
+  var player = Player { game: Game.new(seed), session: ui.Session.new(size) }
+  player.game.is_reading_help = false
+  player
+}
+
+pub fn Player.look(edit self) -> Text {
+  @session.render((edit provider) => with ui.View = edit provider { view.show(edit @game) }).text()
+}
+
+// Waits for the next timer, and returns the screen.
+pub fn Player.wait(edit self) -> Text {
+  _ = @look()
+  @session.advance(@session.next_timeout() else 1s)
+  @look()
+}
+
+pub fn Player.logged(self) -> Int {
+  if @game.phase is :night(_, storm) { storm.log.size } else { 0 }
+}
+
+// Lets the storm pass without drawing it.
+pub fn Player.sleep_until_morning(edit self) {
+  while @game.phase is :night(_, _) { @game.advance() }
+}
+
+pub const up = "\x1b[A"
+pub const down = "\x1b[B"
+pub const right = "\x1b[C"
+pub const left = "\x1b[D"
+pub const back_tab = "\x1b[Z"
+
+pub fn Player.press(edit self, keys: Str) -> Text {
+  @session.send_keys(keys)
+  @look()
+}
+
+pub fn Player.morning(self) -> Morning {
+  :morning(day) = @game.phase else panic("it isn't morning")
+  day
+}
+
+pub fn Player.skip(edit self, ticks: Int) -> Text {
+  for _ in 0..ticks { @game.advance() }
+  @look()
+}
+
+pub fn at_dawn(seed: u32) -> Player {
+  var player = Player.new(seed)
+  player.sleep_until_morning()
+  player
+}
+
+// Aims by keys alone.
+pub fn Player.aim_at(edit self, spot: Spot) {
+  while @game.sight.bearing != spot.bearing { _ = @press("\t") }
+  _ = @press(down.repeat(3) + up.repeat(Int(spot.ridge())))
+}
+
+pub fn Player.replay(self) -> Replay {
+  :replay(film) = @game.phase else panic("it isn't the replay")
+  film
+}
