@@ -1,9 +1,11 @@
 // A player for tests, who runs the view in a Session with no terminal.
 import extra/term_ui as ui
+import extra/tui
 import ./game { Game }
 import ./land { Spot }
 import ./morning { Morning }
 import ./replay { Replay }
+import ./screens { Screen }
 import ./view
 
 pub data Player { game: Game, session: ui.Session }
@@ -14,9 +16,13 @@ pub fn Player.new(seed: u32, size: (Int, Int) = (80, 24)) -> Player {
   player
 }
 
-pub fn Player.look(edit self) -> Text {
-  @session.render((edit provider) => with ui.View = edit provider { view.show(edit @game) }).text()
+pub fn Player.frame(edit self) -> tui.Frame {
+  @session.render((edit provider) => with ui.View = edit provider { view.show(edit @game) })
 }
+
+pub fn Player.look(edit self) -> Text { @frame().text() }
+
+pub fn Player.screen(edit self) -> Screen { Screen.of(@frame()) }
 
 // Waits for the next timer, and returns the screen.
 pub fn Player.wait(edit self) -> Text {
@@ -55,8 +61,8 @@ pub fn Player.skip(edit self, ticks: Int) -> Text {
   @look()
 }
 
-pub fn at_dawn(seed: u32) -> Player {
-  var player = Player.new(seed)
+pub fn at_dawn(seed: u32, size: (Int, Int) = (80, 24)) -> Player {
+  var player = Player.new(seed, size)
   player.sleep_until_morning()
   player
 }

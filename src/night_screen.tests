@@ -1,0 +1,117 @@
+// Rule 1 on the screen: each bolt is shown where it struck, and its mark and its ridges stay put.
+import ./clock { noon }
+import ./land { Land, Ridge }
+import ./players { Player }
+import ./screens { Screen, Window, columns_with, horizon }
+import ./storm { Flash }
+
+const bolt = "\u{2572}┃\u{2571}✶"
+
+fn Player.flash(self) -> Flash? {
+  if @game.phase is :night(_, night) { night.flash() } else { none }
+}
+
+fn Player.land(self) -> Land {
+  match @game.phase {
+    :night(country, _) => country
+    :morning(day) => day.land
+    :replay(film) => film.morning.land
+  }
+}
+
+test "each bolt comes down where it struck, over a mark that stays through the morning and the replay" (
+  seed: u32,
+  window: Window,
+) {
+  var player = Player.new(seed, window.size), feet = List<Int>()
+  country = player.land()
+  while player.game.phase is :night(_, _) {
+    if player.flash() is some(flash) and flash.age == 0 {
+      spot = flash.strike.spot
+      screen = player.screen()
+      (column, row) = screen.find(bolt).last() else panic("there's no bolt")
+      expect column == screen.column(spot.bearing)
+
+      // It stops at the ground, or at the crest in front, to within the meter that's drawn.
+      expect screen.row(horizon(country, spot) + 0.25) <= row <= screen.row(horizon(country, spot))
+      feet.push(column)
+      expect screen.marks() == feet.sorted()
+    }
+
+    player.game.advance()
+  }
+
+  expect feet.size == 13 and player.screen().marks() == feet.sorted()
+  _ = player.skip(noon)
+  expect player.screen().marks() == feet.sorted()
+}
+
+test "a bolt is on the screen for all of its beats, and turns orange only if it lingers" {
+  var player = Player.new(2, Window.smallest.size), beats = List<Int>(), is_orange = List<Bool>()
+  _ = player.press(each("", "f"))
+  while player.game.phase is :night(_, _) {
+    screen = player.screen()
+    beats.grow_to(screen.marks().size, 0)
+    is_orange.grow_to(beats.size, false)
+    if screen.find(bolt).last() is some((column, row)) {
+      beats[beats.size - 1] += 1
+      is_orange[beats.size - 1] = screen.picture[row][column].style.color == :rgb(255, 150, 50)
+    }
+
+    player.session.advance(player.session.next_timeout() else panic("time has stopped"))
+    _ = player.frame()
+  }
+
+  strikes = player.morning().strikes
+  expect beats == strikes.map(strike => if strike.lingers { 14 } else { 6 })
+  expect is_orange == strikes.map(strike => strike.lingers)
+}
+
+test "a bolt waits for a player who opens the help, pauses or shrinks the window" {
+  var player = Player.new(1)
+  while player.flash() is none { player.game.advance() }
+  before = player.screen()
+
+  key = each(some("?"), some(" "), none)
+  if key is some(keys) { _ = player.press(keys) } else { player.session.resize((59, 15)) }
+  for _ in 0..20 { _ = player.wait() }
+  if key is some(keys) { _ = player.press(keys) } else { player.session.resize((80, 24)) }
+  expect player.screen() == before
+}
+
+test "a flag is under the bolt that was flagged" (seed: u32, window: Window) {
+  var player = Player.new(seed, window.size)
+  while player.logged() < 3 { player.game.advance() }
+  _ = player.press("\r")
+  screen = player.screen()
+  expect columns_with(screen.scale, "!") == [screen.find(bolt).last()?.0 else -1]
+}
+
+test "the scale's degrees stand at their bearings" {
+  var player = Player.new(1, each(Window.all).size)
+  screen = player.screen()
+  ticks = columns_with(screen.scale, "┬")
+  expect ticks == [30, 60, 90, 120, 150, 180, 210].map(bearing => screen.column(bearing)).list()
+  expect columns_with(screen.below[0], "°") == ticks.map(column => column + 2)
+  expect screen.below[0].words().list() == ["225°", "240°", "255°", "270°", "285°", "300°", "315°"]
+}
+
+fn shows_ridges(screen: Screen, country: Land) -> Bool {
+  crests = screen.find("▁▂▃▄▅▆▇")
+  crests.size >= 2 * screen.columns and crests.all(((column, row)) => {
+    Ridge.all.any(ridge => screen.crest_row(country, screen.bearing(column), ridge) == row)
+  })
+}
+
+test "the night, the morning and the replay all show the ridges that were struck" (
+  seed: u32,
+  window: Window,
+) {
+  var player = Player.new(seed, window.size)
+  country = player.land()
+  expect shows_ridges(player.screen(), country)
+  player.sleep_until_morning()
+  expect shows_ridges(player.screen(), country)
+  _ = player.skip(noon)
+  expect shows_ridges(player.screen(), country)
+}

@@ -1,0 +1,88 @@
+// Reads a drawn screen cell by cell, and says where on it things belong. The geometry is written
+// out again here, and not taken from picture.stet, so that a slip there can't move both.
+import extra/tui { Frame, Style }
+import ./land { Land, Ridge, Spot }
+
+pub data Seen { glyph: Char, style: Style }
+
+// The picture starts under the heading, and the scale of bearings is right under the picture.
+pub data Screen {
+  columns: Int,
+  heading: Text,
+  picture: List<List<Seen>>,
+  scale: Text,
+  below: List<Text>,
+}
+
+pub fn Screen.of(frame: Frame) -> Screen {
+  lines = frame.text().lines().map(line => "{line}")
+  scale = lines.find_where(line => line.contains("───")) else panic("there's no scale")
+  Screen {
+    columns: frame.columns,
+    heading: lines[0],
+    picture: frame.runs()[1..scale].map(runs => {
+      runs.flat_map(run => run.text.char_list().map(glyph => Seen { glyph, style: run.style }))
+    }),
+    scale: lines[scale],
+    below: copy lines[scale + 1..],
+  }
+}
+
+// The columns of a line that hold one of these characters.
+pub fn columns_with(line: Str, glyphs: Str) -> List<Int> {
+  chars = line.char_list()
+  List
+    .filled_by(chars.size, column => column)
+    .filter(column => glyphs.char_list().has(chars[column]))
+}
+
+pub fn Screen.marks(self) -> List<Int> { columns_with(@scale, "↑!") }
+
+// The column and row of each cell of the picture that holds one of these characters, from the top.
+pub fn Screen.find(self, glyphs: Str) -> List<(Int, Int)> {
+  wanted = glyphs.char_list()
+  var found = List<(Int, Int)>()
+  for row, cells in @picture {
+    for column, cell in cells {
+      if wanted.has(cell.glyph) { found.push((column, row)) }
+    }
+  }
+
+  found
+}
+
+// The view is 240 bearings wide, and they grow to the right.
+pub fn Screen.column(self, bearing: Int) -> Int { (2 * bearing + 1) * @columns / 480 }
+
+pub fn Screen.bearing(self, column: Int) -> Int { (2 * column + 1) * 120 / @columns }
+
+// It runs from a slope of 110 at the top to -180 at the bottom.
+pub fn Screen.row(self, slope: F64) -> Int {
+  ((110.0 - slope) * F64(@picture.size) / 290.0).floor().to_int() else panic("it's finite")
+}
+
+pub fn slope(spot: Spot, height: Int) -> F64 {
+  F64(height - 1500) * 1000.0 / F64(4000 + 200 * spot.depth)
+}
+
+// The slope of the highest-looking ground from the tower out to this spot.
+pub fn horizon(land: Land, spot: Spot) -> F64 {
+  var highest = -1000.0
+  for depth in 0..=spot.depth {
+    nearer = Spot { ..spot, depth }
+    highest = max(highest, slope(nearer, land.height(nearer)))
+  }
+
+  highest
+}
+
+pub fn Screen.crest_row(self, land: Land, bearing: Int, ridge: Ridge) -> Int {
+  @row(horizon(land, Spot { bearing, depth: 8 * Int(ridge) + 7 }))
+}
+
+// The smallest window, the usual one, and one whose columns don't divide the bearings evenly.
+pub table Window | size: (Int, Int) {
+  smallest       | (60, 16)
+  usual          | (80, 24)
+  odd            | (113, 31)
+}
