@@ -49,7 +49,7 @@ fn paint_puffs(
   var hazes = Map<(Int, Int), Haze>()
   for puff in puffs {
     column = picture.column_of(F64(puff.spot.bearing))
-    row = picture.row_of(slope_to(puff.spot.depth, puff.height))
+    row = open_row(picture, land, column, puff)
     edit haze = hazes.get_or_insert((column, row), Haze { density: 0, nearest: puff.spot.ridge() })
     haze.density += puff.density * weight
     if Int(puff.spot.ridge()) < Int(haze.nearest) { haze.nearest = puff.spot.ridge() }
@@ -71,6 +71,20 @@ fn paint_puffs(
       }
     }
   }
+}
+
+// A column's ridges are drawn along its middle bearing, where a crest may stand a little higher
+// than at the puff's. A puff that has just cleared it goes above it, so as not to seem to be in
+// front.
+fn open_row(picture: Picture, land: Land, column: Int, puff: Puff) -> Int {
+  var row = picture.row_of(slope_to(puff.spot.depth, puff.height))
+  while land.ground_seen(picture.bearing_at(column), picture.slope_at(F64(row) + 0.5 / 8.0))
+        is some(ground)
+      and Int(ground.ridge()) < Int(puff.spot.ridge()) {
+    row -= 1
+  }
+
+  row
 }
 
 // A thick wisp curls from side to side as `phase` goes up.

@@ -9,7 +9,10 @@ test "every puff in sight leaves a mark, and nothing else does" (seed: u32, now:
 
   air = day.air(now)
   places = Set.of((air.mist + air.smoke + air.blazes).map(puff => {
-    (puff.spot.bearing / 3, bare.row_of(slope_to(puff.spot.depth, puff.height)))
+    (column, row) = (puff.spot.bearing / 3, bare.row_of(slope_to(puff.spot.depth, puff.height)))
+    is_covered = ridge_at_top(bare, day.land, column, row) is some(drawn)
+      and Int(drawn) < Int(puff.spot.ridge())
+    (column, if is_covered { row - 1 } else { row })
   }))
 
   for column in 0..80 {
@@ -17,4 +20,42 @@ test "every puff in sight leaves a mark, and nothing else does" (seed: u32, now:
       expect (painted.cell(column, row) != bare.cell(column, row)) == places.has((column, row))
     }
   }
+}
+
+// The ridge that scenery has drawn in the top eighth of a cell. If it's nearer than a puff's, it
+// leaves no room for that puff.
+fn ridge_at_top(canvas: Picture, land: Land, column: Int, row: Int) -> Ridge? {
+  land.ground_seen(canvas.bearing_at(column), canvas.slope_at(F64(row) + 0.0625))?.ridge()
+}
+
+fn is_over_nearer_ridge(day: Morning, columns: Size, rows: Size) -> Bool {
+  air = day.air(day.now)
+  var bare = Picture.new(columns, rows)
+  scenery.paint(edit bare, day.land, :day(day.now))
+  (air.mist + air.smoke + air.blazes).group_by(puff => puff.spot.ridge()).any((ridge, puffs) => {
+    var painted = copy bare
+    paint_puffs(edit painted, day.land, puffs, pale, day.now)
+    for column in 0..columns {
+      for row in 0..rows {
+        if painted.cell(column, row) == bare.cell(column, row) { continue }
+        if ridge_at_top(bare, day.land, column, row) is some(drawn) and Int(drawn) < Int(ridge) {
+          return true
+        }
+      }
+    }
+
+    false
+  })
+}
+
+test "no wisp is painted on a ridge that stands in front of it" (seed: u32, now: Tick) {
+  var day = dawn(seed)
+  while day.now < now { day.advance() }
+  expect not is_over_nearer_ridge(day, 60, 8) and not is_over_nearer_ridge(day, 80, 16)
+}
+
+test "a puff that has just cleared a crest isn't painted in front of it" {
+  var day = dawn(0)
+  for _ in 0..30 { day.advance() }
+  expect not is_over_nearer_ridge(day, 60, 8)
 }
