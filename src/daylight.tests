@@ -59,3 +59,37 @@ test "a puff that has just cleared a crest isn't painted in front of it" {
   for _ in 0..30 { day.advance() }
   expect not is_over_nearer_ridge(day, 60, 8)
 }
+
+test "until a fire runs, all that's in the air is painted in the one pale color" (
+  seed: u32,
+  now: Tick,
+  is_coarse: Bool,
+) {
+  var day = dawn(seed)
+  last = day.fires.map(fire => fire.runs_at - 1).min() else panic("there are fires")
+  while day.now < min(now, last) { day.advance() }
+  var bare = Picture.new(80, 17, is_coarse), painted = Picture.new(80, 17, is_coarse)
+  scenery.paint(edit bare, day.land, :day(day.now))
+  paint(edit painted, day)
+  for column in 0..80 {
+    for row in 0..17 {
+      (some(was), some(cell)) =
+        (bare.cell(column, row), painted.cell(column, row)) else panic("it's in the picture")
+      if cell.glyph == was.glyph and cell.ink == was.ink {
+        expect is_paled(cell.paper, was.paper)
+      } else {
+        expect is_paled(cell.ink, was.color()) and is_paled(cell.paper, was.color())
+      }
+    }
+  }
+}
+
+// Whether a color lies on the way from `behind` to the color of mist.
+fn is_paled(color: Rgb, behind: Rgb) -> Bool {
+  blend =
+    behind.toward(rgb(238.0, 240.0, 244.0), (color.blue - behind.blue) / (244.0 - behind.blue))
+  (blend.red - color.red).abs()
+      + (blend.green - color.green).abs()
+      + (blend.blue - color.blue).abs()
+    < 1e-6
+}

@@ -101,3 +101,6 @@ test "watching closely beats both guessing and waiting for the mist to clear" {
   expect percent_caught(round, :guesser) <= watching - 15
   expect percent_caught(round, :waiter) <= watching - 15
 }
+
+// This lets the screen's tests play a morning of their own.
+pub fn wake_to(edit season: Game, take day: Morning) { season.begin(:morning(day)) }

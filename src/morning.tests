@@ -19,7 +19,7 @@ test "time stops at noon" {
 }
 
 // A morning with one fire, in plain sight on the nearest crest, which runs at 09:20.
-fn one_fire() -> Morning {
+pub fn one_fire() -> Morning {
   root = land.Spot { bearing: 120, depth: 7 }
   Morning {
     ..dawn(1),
@@ -93,4 +93,21 @@ test "one search puts out every tree that it covers" {
 
   expect day.send_at(0, :ada, on_the_fire) == :put_out(2)
   expect day.fires.map(fire => day.smolders_until(fire)) == [60, 60, 400]
+}
+
+// These let the screen's tests set up a morning.
+pub fn with_wind(day: Morning, wind: Wind) -> Morning { Morning { ..day, wind } }
+
+// Two mornings with the same strikes and the same wisps. Those from this hollow are smoke in the
+// first, and mist in the second.
+pub fn twins(day: Morning, root: land.Spot, wakes_at: Tick) -> (Morning, Morning) {
+  fire = Fire { root, wakes_at, breath: 30, rest: 20, runs_at: 640 }
+  struck = Morning { ..day, strikes: day.strikes + [Strike { spot: root, lingers: true }] }
+  (
+    Morning { ..struck, fires: day.fires + [fire] },
+    Morning {
+      ..struck,
+      mist: day.mist + fire.smoke(640).map(wisp => Wisp { ..wisp, kind: :mist }),
+    },
+  )
 }

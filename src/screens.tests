@@ -2,6 +2,7 @@
 // out again here, and not taken from picture.stet, so that a slip there can't move both.
 import extra/tui { Frame, Style }
 import ./land { Land, Ridge, Spot }
+import ./wisps { Puff }
 
 pub data Seen { glyph: Char, style: Style }
 
@@ -78,6 +79,19 @@ pub fn horizon(land: Land, spot: Spot) -> F64 {
 
 pub fn Screen.crest_row(self, land: Land, bearing: Int, ridge: Ridge) -> Int {
   @row(horizon(land, Spot { bearing, depth: 8 * Int(ridge) + 7 }))
+}
+
+// Whether the picture has a wisp wherever these puffs are, and nowhere else. One that has just
+// cleared a crest may be a row higher, and a crest or a label may stay in front of one.
+pub fn Screen.shows_just(self, puffs: [Puff], labels: Str) -> Bool {
+  places =
+    Set.of(puffs.map(puff => (@column(puff.spot.bearing), @row(slope(puff.spot, puff.height)))))
+  drawn = @find("·~()")
+  accounted = Set.of(drawn + @find("▁▂▃▄▅▆▇") + @find(labels))
+  drawn.all(((column, row)) => places.has((column, row)) or places.has((column, row + 1)))
+    and places.all(
+      ((column, row)) => row < 0 or accounted.has((column, row)) or accounted.has((column, row - 1))
+    )
 }
 
 // The smallest window, the usual one, and one whose columns don't divide the bearings evenly.
