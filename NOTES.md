@@ -23,6 +23,7 @@
 - Time stands still while the help is open or the window is too small, and the storm can be hurried
   but not skipped.
 - Scouts can be sent while the game is paused. They can't be called back or sent on elsewhere.
+- The times at which a scout is due and back are rounded up to the minute, so they're never late.
 - A scout finds a tree in the search area even if it isn't smoking just then, and takes as long
   whatever is found. One who arrives at the moment that a fire runs is too late.
 - The morning always lasts until noon, so that its end doesn't give away that every fire is out.

@@ -1,7 +1,7 @@
 // The lines of text around the picture.
 import extra/term_ui as ui
 import extra/tui { Style }
-import ./clock { ticks_per_minute, time_text }
+import ./clock { due_text, ticks_per_minute, time_text }
 import ./crew { Scout, Target, Trip, walk_time }
 import ./land { Bearing, Spot, bearing_count }
 import ./morning { Morning }
@@ -60,7 +60,7 @@ pub fn panorama(strikes: [Strike], flagged: Set<Spot>, paint: fn(edit Picture)) 
 
 pub fn sight_line(morning: Morning, sight: Target, refused: Scout?) {
   if refused is some(scout) and morning.crew.away_on(scout, morning.now) is some(trip) {
-    return ui.label(" {scout.title} isn't back until {time_text(trip.returns())}.", style: bad)
+    return ui.label(" {scout.title} isn't back until {due_text(trip.returns())}.", style: bad)
   }
 
   minutes = walk_time(sight.ridge) / ticks_per_minute
@@ -70,7 +70,7 @@ pub fn sight_line(morning: Morning, sight: Target, refused: Scout?) {
 pub fn scout_line(morning: Morning, scout: Scout) {
   latest = morning.crew.trips.last_where(trip => trip.scout == scout)
   away = morning.crew.away_on(scout, morning.now)
-  status = if away is some(trip) { "back {time_text(trip.returns())}" } else { "ready" }
+  status = if away is some(trip) { "back {due_text(trip.returns())}" } else { "ready" }
   ui.row(() => {
     ui.label(
       " {Int(scout) + 1} {scout.title.pad_end(5)} {status.pad_end(12)}",
@@ -88,7 +88,7 @@ pub fn scout_line(morning: Morning, scout: Scout) {
 fn report(morning: Morning, trip: Trip) -> (Text, Style) {
   there = place(trip.target)
   if morning.now < trip.arrives() {
-    return ("Due at {there} by {time_text(trip.arrives())}", plain)
+    return ("Due at {there} by {due_text(trip.arrives())}", plain)
   }
 
   match morning.finding(trip) {

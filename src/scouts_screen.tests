@@ -1,0 +1,78 @@
+// Rules 4 and 6 on the screen: the keys, the sight, and what the scouts' lines say.
+import ./clock { Tick, noon, time_text }
+import ./crew { Scout }
+import ./land { Ridge }
+import ./players { at_dawn, down, up }
+import ./screens { Window }
+
+type Order = send(Scout) | send_anyone | aim(Ridge) | wait(u8) | wait_for_next(Early)
+type Early = Int where 0 <= it <= 1
+
+// The ticks of a whole trip to each ridge, as README.md gives them.
+const trip_ticks = [190, 230, 270, 330]
+
+// The time that follows these words, if the line has them.
+fn time_after(line: Str, words: Str) -> Text? {
+  line.cut_text(words).1.map(rest => "{rest.first_bytes(5)}")
+}
+
+test "the keys send just the scouts who are back, and the screen says who they are" (
+  orders: List<Order>,
+) {
+  var player = at_dawn(1, Window.smallest.size), now = 0, ridge = Ridge.tamarack
+  var back_at = [0, 0, 0], sent = List<(Scout, Ridge, Tick)>()
+  for order in orders.first_items(20) {
+    var chosen: Scout? = none, ticks = 0
+    match order {
+      :send(scout) => {
+        _ = player.press("{Int(scout) + 1}")
+        chosen = scout
+      }
+      :send_anyone => {
+        _ = player.press("\r")
+        chosen = Scout.all.first_where(scout => back_at[Int(scout)] <= now)
+      }
+      :aim(next) => {
+        _ = player.press(down.repeat(3) + up.repeat(Int(next)))
+        ridge = next
+      }
+      :wait(count) => ticks = count
+      :wait_for_next(early) =>
+        ticks = (back_at.filter(at => at > now).min() else now + 1) - now - early
+    }
+
+    if chosen is some(scout) and back_at[Int(scout)] <= now {
+      back_at[Int(scout)] = now + trip_ticks[Int(ridge)]
+      sent.push((scout, ridge, now))
+    }
+
+    ticks = min(ticks, noon - 1 - now)
+    _ = player.skip(ticks)
+    now += ticks
+    expect player.morning().crew.trips.map(trip => (trip.scout, trip.target.ridge, trip.leaves))
+      == sent
+
+    lines = player.screen().below
+    for scout in Scout.all {
+      line = lines[2 + Int(scout)]
+      expect line.contains(scout.title) and line.contains("ready") == (back_at[Int(scout)] <= now)
+    }
+
+    // Nobody is kept waiting for a time that the clock already shows.
+    for line in lines {
+      for words in [" until ", "  back ", " by "] {
+        if time_after(line, words) is some(time) { expect time > time_text(now) }
+      }
+    }
+  }
+}
+
+test "a scout who left on the half minute is there, and back, by the times that the screen gave" {
+  var player = at_dawn(1)
+  _ = player.skip(1)
+  expect player.press("2").contains("Bo    back 07:56  Due at 270° on Tamarack Ridge by 06:41")
+  _ = player.skip(229)
+  screen = player.press("2")
+  expect screen.contains("07:55") and screen.contains("Bo isn't back until 07:56.")
+  expect player.skip(1).contains("Bo    ready")
+}
