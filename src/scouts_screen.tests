@@ -1,7 +1,9 @@
 // Rules 4 and 6 on the screen: the keys, the sight, and what the scouts' lines say.
 import ./clock { Tick, noon, time_text }
 import ./crew { Scout }
+import ./game { wake_to }
 import ./land { Ridge }
+import ./morning { one_fire }
 import ./players { at_dawn, down, up }
 import ./screens { Window }
 
@@ -75,4 +77,49 @@ test "a scout who left on the half minute is there, and back, by the times that 
   screen = player.press("2")
   expect screen.contains("07:55") and screen.contains("Bo isn't back until 07:56.")
   expect player.skip(1).contains("Bo    ready")
+}
+
+test "the brackets and the scout's initial stand at the ground that's searched" (
+  seed: u32,
+  window: Window,
+) {
+  var player = at_dawn(seed, window.size)
+  day = player.morning()
+  root = day.fires[0].root
+  player.game.aim(root.bearing - 120, Int(root.ridge()) - 1)
+  _ = player.press("3")
+  screen = player.screen()
+  ([(left, row)], [(right, same_row)]) =
+    (screen.find("["), screen.find("]")) else panic("there isn't one pair")
+  expect left == screen.column(root.bearing - 6) - 1
+    and right == screen.column(root.bearing + 6) + 1
+  expect same_row == row and screen.find("ABC") == [(left + 1, row)]
+
+  // That's between this ridge's crest and the one in front.
+  expect row >= screen.crest_row(day.land, root.bearing, root.ridge())
+  if Ridge.all.get(Int(root.ridge()) - 1) is some(in_front) {
+    expect row <= screen.crest_row(day.land, root.bearing, in_front)
+  }
+
+  _ = player.skip(trip_ticks[Int(root.ridge())])
+  expect player.screen().find("ABC").is_empty()
+  expect player.screen().below[4].contains("Put out")
+}
+
+test "a scout's report tells what they came upon" {
+  (leaves, keys, report) = each(
+    (339, "", "Put out a smoldering tree at 270° on Cedar Ridge!"),
+    (340, "", "Too late. It's in the treetops at 270° on Cedar Ridge"),
+    (0, "2", "Cold ashes, already put out, at 270° on Cedar Ridge"),
+    (0, "lll", "Only wet trees at 274° on Cedar Ridge"),
+  )
+
+  var player = at_dawn(1)
+  wake_to(edit player.game, one_fire())
+  _ = player.skip(leaves)
+  _ = player.press(down + keys + "1")
+  _ = player.skip(59)
+  expect player.screen().below[2].contains("Due at")
+  _ = player.skip(1)
+  expect player.screen().below[2].ends_with(report)
 }
