@@ -5,7 +5,7 @@ fn Game.morning(self) -> Morning {
   day
 }
 
-fn dawn_of_round(seed: u32, round: Int) -> Game {
+pub fn dawn_of_round(seed: u32, round: Int) -> Game {
   var season = Game.new(seed)
   while season.round < round or season.phase is :night(_, _) {
     season.advance()

@@ -111,3 +111,8 @@ pub fn twins(day: Morning, root: land.Spot, wakes_at: Tick) -> (Morning, Morning
     },
   )
 }
+
+// The same morning with no mist, and with only these of its fires.
+pub fn with_only(day: Morning, lit: [Fire]) -> Morning {
+  Morning { ..day, mist: [], fires: copy lit }
+}

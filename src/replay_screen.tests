@@ -1,0 +1,122 @@
+// Rule 7 on the screen: every tree is where it stood, with the time when it could first be seen.
+import ./clock { Tick, noon, time_text }
+import ./fires { Fire }
+import ./game { dawn_of_round, wake_to }
+import ./morning { Morning, one_fire, with_only }
+import ./players { Player, at_dawn, down }
+import ./replay { Replay }
+import ./screens { Screen, Window, slope }
+
+// The replay of a fourth round, which has the most trees, with a scout sent to one of them.
+fn replay_at(seed: u32, window: Window, at: Tick) -> Player {
+  var player = Player.new(seed, window.size)
+  player.game = dawn_of_round(seed, 4)
+  player.game.is_reading_help = false
+  root = player.morning().fires[1].root
+  player.game.aim(root.bearing - 120, Int(root.ridge()) - 1)
+  _ = player.press("2")
+  _ = player.skip(noon + at)
+  player
+}
+
+test "each tree's number is painted where it stands, and its line tells its story" (
+  seed: u32,
+  window: Window,
+  at: Tick,
+) {
+  var player = replay_at(seed, window, at)
+  (film, screen) = (player.replay(), player.screen())
+  expect film.stories.size >= 4 and screen.find("123456789").size == film.stories.size
+  for index, story in film.stories {
+    root = story.fire.root
+    row = screen.row(slope(root, film.morning.land.height(root)))
+    expect screen.find("{index + 1}")
+      == [(screen.column(root.bearing), min(row + 1, screen.picture.size - 1))]
+
+    sighting = if story.first_seen is some(first) {
+      "visible {time_text(first)}"
+    } else {
+      "never visible"
+    }
+
+    ending = if story.rescue is some(trip) {
+      "Bo got it {time_text(trip.arrives())}"
+    } else {
+      "ran at {time_text(story.fire.runs_at)}"
+    }
+
+    words = screen.below[2 + index].words().list().join(" ")
+    expect words.starts_with(
+      "{index + 1} {210 + root.bearing / 2}° {root.ridge().title} {sighting} {ending} "
+    )
+  }
+}
+
+test "the replay shows the air of the moment that it has reached" (
+  seed: u32,
+  window: Window,
+  at: Tick,
+) {
+  var player = replay_at(seed, window, at)
+  air = player.replay().morning.air(at)
+  screen = player.screen()
+  expect screen.heading.trim().ends_with("replay {time_text(at)}")
+  expect screen.shows_just(air.mist + air.smoke + air.blazes, "B12345")
+}
+
+// The screen that the lookout has at one time, with these fires and no mist.
+fn morning_screen(day: Morning, lit: [Fire], now: Int) -> Screen {
+  var player = at_dawn(1)
+  wake_to(edit player.game, with_only(day, lit))
+
+  // The sight goes to the far side, where its brackets can't cover the first puff.
+  player.game.aim(if day.fires[0].root.bearing < 120 { 240 } else { -240 }, 0)
+  _ = player.skip(now)
+  player.screen()
+}
+
+test "a tree's first sighting is the first moment that it changed the morning's screen" (
+  seed: u32,
+  sooner: Tick,
+) {
+  day = at_dawn(seed).morning()
+  story = Replay.new(day).stories[0]
+  unseen_until = story.first_seen else story.fire.runs_at
+  for at in [unseen_until - 1, sooner] {
+    if 0 <= at < min(unseen_until, story.fire.runs_at) {
+      expect morning_screen(day, [story.fire], at) == morning_screen(day, [], at)
+    }
+  }
+
+  if story.first_seen is some(first) {
+    expect morning_screen(day, [story.fire], first) != morning_screen(day, [], first)
+  }
+}
+
+test "a tree that never showed is listed as never visible" {
+  var player = at_dawn(1)
+  day = one_fire()
+
+  // It's put out at 06:30, before it has begun to smoke.
+  wake_to(edit player.game, with_only(day, [Fire { ..day.fires[0], wakes_at: 135 }]))
+  _ = player.press(down + "1")
+  _ = player.skip(noon)
+  expect player.screen().below[2].contains("never visible  Ada got it 06:30")
+}
+
+test "a timeline turns at the sighting and at the ending, and the smoke is picked out in orange" {
+  // The timeline has 24 cells here, one for each quarter of an hour.
+  (keys, timeline) = each(("", "····~~~~~~~~~▲▲▲▲▲▲▲▲▲▲▲"), ("1", "····~~~~________________"))
+  var player = at_dawn(1, (82, 24))
+  day = one_fire()
+  wake_to(edit player.game, with_only(day, [Fire { ..day.fires[0], wakes_at: 135 }]))
+  _ = player.skip(200)
+  _ = player.press(down + keys)
+  _ = player.skip(noon - 200)
+  expect player.screen().below[2].ends_with(" {timeline}")
+
+  expect player.press("\t").contains("replay 07:07")
+  screen = player.screen()
+  [(column, row)] = screen.find("·~()") else panic("there isn't one first puff")
+  expect screen.picture[row][column].style.color is :rgb(red, _, blue) and Int(red) > Int(blue) + 40
+}
