@@ -93,3 +93,19 @@ fn is_paled(color: Rgb, behind: Rgb) -> Bool {
       + (blend.blue - color.blue).abs()
     < 1e-6
 }
+
+test "the smoke of a fire that has run is black, with a glow at its root" {
+  var day = morning.one_fire(), canvas = Picture.new(80, 17, is_coarse: true)
+  while day.now < 500 { day.advance() }
+  paint(edit canvas, day)
+  var inks = List<Rgb>()
+  for column in 0..80 {
+    for row in 0..17 {
+      if canvas.cell(column, row) is some(cell) and cell.glyph is '·' | '~' | '(' | ')' {
+        inks.push_unique(cell.ink)
+      }
+    }
+  }
+
+  expect inks.size == 2 and inks.has(rgb(16.0, 8.0, 6.0)) and inks.has(rgb(255.0, 110.0, 20.0))
+}

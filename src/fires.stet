@@ -11,9 +11,10 @@ pub data Fire { root: Spot, wakes_at: Tick, breath: Span, rest: Span, runs_at: T
 
 type Span = Int where 1 <= it <= 60
 
-// It smokes by 07:15, rests for 15 minutes at most, and runs between 09:20 and 11:20.
+// It smokes by 07:15, for as long at a time as mist rises, rests for 15 minutes at most, and runs
+// between 09:20 and 11:20.
 pub spec fn Fire.is_fair(self) -> Bool {
-  @wakes_at <= 150 and @rest <= 30 and 400 <= @runs_at <= 640
+  @wakes_at <= 150 and 22 <= @breath <= 34 and @rest <= 30 and 400 <= @runs_at <= 640
 }
 
 // How many times likelier a bolt that lingered is to start a fire.

@@ -101,6 +101,12 @@ pub fn Land.sun_arrives(self, spot: Spot) -> Int {
   (first_sun + (1900 - @height(spot)) / 4).clamp(first_sun, last_sun)
 }
 
+// The sun comes down from the peaks, so a hollow is never lit before the ground above it.
+pub proof fn high_ground_is_lit_first(land: Land, high: Spot, low: Spot) {
+  require land.height(high) >= land.height(low)
+  claim land.sun_arrives(high) <= land.sun_arrives(low)
+}
+
 // A hollow is low on its ridge, and is the lowest ground for some way to either side.
 pub fn Land.is_hollow(self, spot: Spot) -> Bool {
   claim if result {

@@ -116,3 +116,25 @@ pub fn twins(day: Morning, root: land.Spot, wakes_at: Tick) -> (Morning, Morning
 pub fn with_only(day: Morning, lit: [Fire]) -> Morning {
   Morning { ..day, mist: [], fires: copy lit }
 }
+
+test "every hollow beside a strike has mist, so a wisp at a mark proves nothing" (seed: u32) {
+  day = dawn(seed)
+  damp = Set.of(day.mist.map(wisp => wisp.root))
+  for hollow in day.land.hollows() {
+    if day.strikes.any(
+      strike => strike.spot.depth == hollow.depth
+        and (strike.spot.bearing - hollow.bearing).abs() <= 4
+    ) {
+      expect damp.has(hollow)
+    }
+  }
+}
+
+test "fresh mist is still rising when the last tree starts to smoke" (seed: u32) {
+  expect dawn(seed).mist.any(wisp => wisp.from >= 150)
+}
+
+test "the wind is felt, and shifts in the course of a morning" (seed: u32) {
+  speeds = dawn(seed).wind.speeds
+  expect (speeds.max() else 0) - (speeds.min() else 0) >= 30
+}

@@ -19,3 +19,16 @@ test "with few colors, no two ridges share one at any time of the morning" (now:
 
   expect 5 <= owners.size <= 9
 }
+
+test "the ground turns sunlit at the time that its mist starts to thin" (spot: Spot) {
+  var rng = random.new(1)
+  country = Land.new(edit rng)
+  sun = country.sun_arrives(spot)
+  (shade, sunlit) = flat_colors(spot.ridge())
+  expect flat_ground_color(country, :day(sun - 1), spot) == shade
+  expect flat_ground_color(country, :day(sun), spot) == sunlit
+
+  // In true color it warms gradually, from 18 minutes before.
+  red = [0, sun - 36, sun, sun + 30].map(now => shaded_ground_color(country, :day(now), spot).red)
+  expect (red[0] - red[1]).abs() < 1e-6 and red[1] < red[2] < red[3]
+}

@@ -210,6 +210,11 @@ pub fn in_sight(wisps: [Wisp], land: Land, wind: Wind, now: Tick) -> List<Puff> 
 pub fn gather_mist(edit rng: Rng, land: Land, share: F64, lures: [Spot]) -> List<Wisp> {
   claim every wisp in result { wisp.kind is :mist and land.is_hollow(wisp.root) }
 
+  // It starts before the sun reaches it, and rises for as long as a tree smokes at a time.
+  claim every wisp in result {
+    wisp.from <= land.sun_arrives(wisp.root) and 22 <= wisp.until - wisp.from <= 34
+  }
+
   var mist = List<Wisp>()
   for root in land.hollows() {
     is_lure =
