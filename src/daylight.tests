@@ -41,6 +41,14 @@ fn is_over_nearer_ridge(day: Morning, columns: Size, rows: Size) -> Bool {
         if ridge_at_top(bare, day.land, column, row) is some(drawn) and Int(drawn) < Int(ridge) {
           return true
         }
+
+        // Where only the lower part of a cell is a nearer ridge, that part has to stay as it was.
+        lowest = day.land.ground_seen(bare.bearing_at(column), bare.slope_at(F64(row) + 0.9375))
+        if lowest is some(ground)
+            and Int(ground.ridge()) < Int(ridge)
+            and painted.cell(column, row)?.ink != bare.cell(column, row)?.ink {
+          return true
+        }
       }
     }
 

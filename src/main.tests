@@ -41,3 +41,19 @@ test "a seed that isn't a number is refused before the screen opens" {
   Env.arguments = ["--seed", "rain"]
   expect main() == 2 and Stdout.out.is_empty()
 }
+
+// All that's written in the first seconds of the storm.
+fn opening(seed: Str) -> Text {
+  Env.arguments = ["--seed", seed]
+  start = Stdout.out.size
+  Stdin.after(1s, "\r")
+  Stdin.after(1500ms, "q")
+  expect main() == 0
+  "{Stdout.out[start..].utf8_lossy()}"
+}
+
+test "a seed chooses the ridges" {
+  run_as_written()
+  first = opening("5")
+  expect opening("5") == first and opening("6") != first
+}

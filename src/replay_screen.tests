@@ -1,4 +1,5 @@
 // Rule 7 on the screen: every tree is where it stood, with the time when it could first be seen.
+import extra/tui
 import ./clock { Tick, noon, time_text }
 import ./fires { Fire }
 import ./game { dawn_of_round, wake_to }
@@ -104,6 +105,11 @@ test "a tree that never showed is listed as never visible" {
   expect player.screen().below[2].contains("never visible  Ada got it 06:30")
 }
 
+fn number_color(screen: Screen) -> tui.Color {
+  [(column, row)] = screen.find("1") else panic("there isn't one number")
+  screen.picture[row][column].style.background
+}
+
 test "a timeline turns at the sighting and at the ending, and the smoke is picked out in orange" {
   // The timeline has 24 cells here, one for each quarter of an hour.
   (keys, timeline) = each(("", "····~~~~~~~~~▲▲▲▲▲▲▲▲▲▲▲"), ("1", "····~~~~________________"))
@@ -115,8 +121,14 @@ test "a timeline turns at the sighting and at the ending, and the smoke is picke
   _ = player.skip(noon - 200)
   expect player.screen().below[2].ends_with(" {timeline}")
 
+  hidden = number_color(player.screen())
   expect player.press("\t").contains("replay 07:07")
   screen = player.screen()
+  expect hidden == :rgb(170, 150, 210) and number_color(screen) == :rgb(255, 176, 70)
+
+  // The cursor is on the first cell in which it shows.
+  expect player.frame().runs()[22].filter(run => run.style.reverse).map(run => run.text)
+    == ["1", "~"]
   [(column, row)] = screen.find("·~()") else panic("there isn't one first puff")
   expect screen.picture[row][column].style.color is :rgb(red, _, blue) and Int(red) > Int(blue) + 40
 }

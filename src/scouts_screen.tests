@@ -55,6 +55,8 @@ test "the keys send just the scouts who are back, and the screen says who they a
       == sent
 
     lines = player.screen().below
+    expect lines[1].contains("isn't back")
+      or lines[1].ends_with("{ridge.title}, a {[30, 40, 50, 65][Int(ridge)]} minute walk")
     for scout in Scout.all {
       line = lines[2 + Int(scout)]
       expect line.contains(scout.title) and line.contains("ready") == (back_at[Int(scout)] <= now)
