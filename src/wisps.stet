@@ -187,8 +187,6 @@ pub fn in_sight(wisps: [Wisp], land: Land, wind: Wind, now: Tick) -> List<Puff> 
 
   var puffs = List<Puff>()
   for index, wisp in wisps {
-    invariant every done in 0..index { wisps[done].is_all_in(puffs, land, wind, now) }
-
     for born in max(wisp.from, now - puff_life + 1)..min(wisp.until, now + 1) {
       invariant every done in 0..index { wisps[done].is_all_in(puffs, land, wind, now) }
       invariant wisp.is_in_before(born, 0, puffs, land, wind, now)
