@@ -43,7 +43,8 @@ spec fn follows(later: Phase, earlier: Phase) -> Bool {
   match earlier {
     :night(struck, was) => match later {
       :night(land, storm) => land == struck and storm.follows(was)
-      :morning(morning) => morning.land == struck and morning.strikes == was.log
+      :morning(morning) =>
+        morning.land == struck and morning.strikes == was.log and not was.is_mid_flash()
       :replay(_) => false
     }
     :morning(was) => match later {

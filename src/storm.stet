@@ -57,6 +57,10 @@ pub fn Storm.new(edit rng: Rng, count: StrikeCount) -> Storm {
 // The bolt that's on the screen now.
 pub fn Storm.flash(self) -> Flash? { @bolt }
 
+pub spec fn Storm.is_mid_flash(self) -> Bool {
+  @flash() is some(flash) and flash.age < flash.strike.length() - 1
+}
+
 pub fn Storm.is_over(self) -> Bool {
   // Dawn never cuts a bolt short.
   claim if result { @flash() is none }
