@@ -22,6 +22,7 @@
 - Each round has new ridges. A seed gives the same rounds however they're played.
 - Time stands still while the help is open or the window is too small, and the storm can be hurried
   but not skipped.
+- Every column between the sight's brackets is searched. The search may also reach under a bracket.
 - Scouts can be sent while the game is paused. They can't be called back or sent on elsewhere.
 - The times at which a scout is due and back are rounded up to the minute, so they're never late.
 - A scout finds a tree in the search area even if it isn't smoking just then, and takes as long

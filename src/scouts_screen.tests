@@ -91,11 +91,10 @@ test "the brackets and the scout's initial stand at the ground that's searched" 
   player.game.aim(root.bearing - 120, Int(root.ridge()) - 1)
   _ = player.press("3")
   screen = player.screen()
-  ([(left, row)], [(right, same_row)]) =
-    (screen.find("["), screen.find("]")) else panic("there isn't one pair")
-  expect left == screen.column(root.bearing - 6) - 1
-    and right == screen.column(root.bearing + 6) + 1
-  expect same_row == row and screen.find("ABC") == [(left + 1, row)]
+  (left, right) = (screen.column(root.bearing - 7), screen.column(root.bearing + 7))
+  [(initial, row)] = screen.find("ABC") else panic("there isn't one initial")
+  expect initial == min(left + 1, screen.column(root.bearing) - 1)
+  expect screen.find("[C").first() == (left, row) and screen.find("]") == [(right, row)]
 
   // That's between this ridge's crest and the one in front.
   expect row >= screen.crest_row(day.land, root.bearing, root.ridge())

@@ -9,9 +9,8 @@ const scout_blue = rgb(120.0, 230.0, 255.0)
 
 // Tints the ground that a scout would search, and puts brackets around it.
 pub fn paint_sight(edit picture: Picture, land: Land, sight: Target) {
-  left = picture.column_of(F64(sight.bearing - search_width))
-  right = picture.column_of(F64(sight.bearing + search_width))
-  for column in max(left, 0)..min(right + 1, picture.columns) {
+  (left, right) = searched_columns(picture, sight)
+  for column in left..=right {
     for row in 0..picture.rows {
       ground = land.ground_seen(picture.bearing_at(column), picture.slope_at(F64(row) + 0.5))
       if ground?.ridge() != sight.ridge { continue }
@@ -30,10 +29,20 @@ pub fn paint_scouts(edit picture: Picture, morning: Morning, now: Int) {
     if not (trip.leaves <= now < trip.turns_back()) { continue }
 
     // It stands to one side, so as not to cover the wisp that they were sent to.
-    column = picture.column_of(F64(max(trip.target.bearing - search_width, 0)))
+    (left, _) = searched_columns(picture, trip.target)
+    column = max(min(left, picture.column_of(F64(trip.target.bearing)) - 1), 0)
     row = middle_row(picture, morning.land, trip.target)
     picture.stamp(column, row, Char(trip.scout.title[0]), scout_blue)
   }
+}
+
+// The first and last columns that are searched at every one of their bearings, so that a tree
+// that's shown inside the sight is never missed.
+fn searched_columns(picture: Picture, target: Target) -> (Int, Int) {
+  (
+    picture.column_of(F64(target.bearing - search_width - 1)) + 1,
+    picture.column_of(F64(target.bearing + search_width + 1)) - 1,
+  )
 }
 
 // The row halfway up the part of the ridge that shows.

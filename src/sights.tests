@@ -21,3 +21,23 @@ test "the sight tints the ground that a scout would search, and no other" (
     }
   }
 }
+
+test "whatever is drawn between the brackets is at a bearing that's searched" {
+  country = dawn(1).land
+  columns = each(60, 80, 113, 300)
+  for aimed in 0..240 {
+    var canvas = Picture.new(columns, 8)
+    sight = Target { bearing: aimed, ridge: :granite }
+    paint_sight(edit canvas, country, sight)
+    row = middle_row(canvas, country, sight)
+    glyphs = List.filled_by(columns, column => canvas.cell(column, row)?.glyph)
+    (some(left), some(right)) =
+      (glyphs.find('['), glyphs.find(']')) else panic("a bracket is missing")
+    expect left <= canvas.column_of(F64(aimed)) <= right
+    for bearing in 0..240 {
+      column = canvas.column_of(F64(bearing))
+      if left < column < right { expect (bearing - aimed).abs() <= 6 }
+      if (bearing - aimed).abs() <= 6 { expect left <= column <= right }
+    }
+  }
+}
