@@ -15,6 +15,8 @@
    reaches them.
 6. A scout who reaches a smoldering tree in time puts it out.
 7. The replay shows me every smoldering tree, and the true time when I could first have seen it.
+8. Mist and smoke look alike. Until a fire runs or a scout reports, only how a wisp behaves tells me
+   which it is.
 
 ## Other rules
 - A storm has 13 strikes and leaves 2 or 3 fires in the first round, rising to 16 strikes and 4 or 5
