@@ -1,7 +1,10 @@
 // These tests run the real main on a fake terminal. Time is simulated, so waiting takes no time.
 import sockets { FakeSignals }
 import system { FakeEnv, FakeLog, FakeStdin, FakeStdout }
+import tasks
 import unix { FakeTerminal }
+import extra/tui
+import ./screens { Screen }
 
 with Env = FakeEnv.new(),
   Log = FakeLog.new(),
@@ -56,4 +59,51 @@ test "a seed chooses the ridges" {
   run_as_written()
   first = opening("5")
   expect opening("5") == first and opening("6") != first
+}
+
+// A connection that holds up some of what's drawn. Each stall is a write's number and its delay.
+shared type Link { stalls: Map<Int, Duration>, writes: List<List<u8>> = [] }
+
+shared port Wire = Link { delay, deliver, delivered }
+
+fn Link.delay(self) -> Duration { @stalls.get(@writes.size) else 0s }
+
+fn Link.deliver(edit self, bytes: [u8]) { @writes.push(copy bytes) }
+
+fn Link.delivered(self) -> List<List<u8>> { @writes }
+
+type Remote {}
+
+Remote is Stdout {
+  fn write_unbuffered(self, bytes: [u8], _more_ms: Int) -> Stdout.write_unbuffered {
+    if tasks.sleep(Wire.delay()) is not :woke { return :canceled }
+    Wire.deliver(bytes)
+    :done
+  }
+
+  forward write, flush
+}
+
+// Plays for this long, and returns each write that reached the terminal.
+fn play_remotely(time: Duration, take stalls: Map<Int, Duration>) -> List<List<u8>> {
+  Env.arguments = ["--seed", "1"]
+  Stdin.after(1s, "\r")
+  Stdin.after(time, "q")
+  with Wire = Link { stalls }, Stdout = Remote {} {
+    expect main() == 0
+    Wire.delivered()
+  }
+}
+
+test "no strike is lost while the terminal takes no output for ten seconds" {
+  run_as_written()
+  var pane = tui.Pane.new(80, 24, 0), shown = List<Int>()
+  for bytes in play_remotely(20s, Map.of_pairs([(5, 10s)])) {
+    _ = pane.push(bytes)
+    if not pane.frame(0).text().contains("Night 1") { continue }
+    screen = Screen.of(pane.frame(0))
+    if not screen.find("┃✶").is_empty() { shown.push_unique(screen.marks().size) }
+  }
+
+  expect shown.first_items(3) == [1, 2, 3]
 }
