@@ -1,10 +1,11 @@
 // These tests run the real main on a fake terminal. Time is simulated, so waiting takes no time.
+import random
 import sockets { FakeSignals }
 import system { FakeEnv, FakeLog, FakeStdin, FakeStdout }
 import tasks
 import unix { FakeTerminal }
 import extra/tui
-import ./screens { Screen }
+import ./screens { Screen, Window }
 
 with Env = FakeEnv.new(),
   Log = FakeLog.new(),
@@ -106,4 +107,27 @@ test "no strike is lost while the terminal takes no output for ten seconds" {
   }
 
   expect shown.first_items(3) == [1, 2, 3]
+}
+
+// These lie on both sides of a beat, and of the half second for which term_ui waits by itself.
+const delays = [0s, 0s, 40ms, 100ms, 450ms, 550ms, 1200ms]
+
+test "however the terminal stalls, it's shown every frame that a quick one is" {
+  run_as_written()
+  set_time_limit(120s)
+  (Terminal.columns, Terminal.rows) = Window.smallest.size
+
+  // That's the whole night and the start of the morning. The last write puts the terminal back.
+  quick = play_remotely(48s, Map())
+  frames = quick[..quick.size - 1]
+  expect frames.size > 380
+
+  var rng = random.new(1), stalls = Map<Int, Duration>(), time = 52s
+  for write in 2..frames.size {
+    delay = delays[rng.below(delays.size)]
+    stalls[write] = delay
+    time += delay
+  }
+
+  expect frames.common_prefix(play_remotely(time, stalls)).size == frames.size
 }
