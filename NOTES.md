@@ -23,7 +23,8 @@
   fires from the fourth. The player isn't told how many fires there are until the replay.
 - Each round has new ridges. A seed gives the same rounds however they're played.
 - Time stands still while the help is open or the window is too small, and the storm can be hurried
-  but not skipped.
+  but not skipped. Time also waits for the terminal to take each frame, so a slow connection slows
+  the game.
 - Every column between the sight's brackets is searched. The search may also reach under a bracket.
 - Scouts can be sent while the game is paused. They can't be called back or sent on elsewhere.
 - The times at which a scout is due and back are rounded up to the minute, so they're never late.

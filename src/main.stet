@@ -6,6 +6,7 @@ import io
 import screen_io { ScreenIo }
 import terminal
 import extra/term_ui as ui
+import ./backlog
 import ./game { Game }
 import ./palette { Colors, Palette }
 import ./view
@@ -24,9 +25,11 @@ const time_to_stop = 5s
 fn run_on_screen(edit game: Game) -> ui.Ending {
   (ending, received) = terminal.full_screen(time_to_stop, screen => with ScreenIo = screen.io() {
     colors = Colors { is_true_color: ScreenIo.palette() is :true_color }
-    ui.run(edit game, (edit draft, edit provider) => with ui.View = edit provider {
-      with Palette = colors { view.show(edit draft) }
-    })
+    with ScreenIo = backlog.Tracker {} {
+      ui.run(edit game, (edit draft, edit provider) => with ui.View = edit provider {
+        with Palette = colors { view.show(edit draft) }
+      })
+    }
   })
 
   // If a signal stopped the program, it exits by that signal once main has returned.

@@ -1,5 +1,6 @@
 // What the screen shows, and what each key does.
 import extra/term_ui as ui
+import ./backlog { Backlog }
 import ./briefing
 import ./clock { time_text }
 import ./crew { Scout }
@@ -41,7 +42,12 @@ fn play(edit game: Game) {
   }
 
   if ui.is_pressed(:char('?')) { game.is_reading_help = true }
-  if not game.is_paused and ui.every("time", step_time(game)) { game.advance() }
+
+  // Time waits for a terminal that hasn't taken the last frame, so that no strike goes unseen.
+  if not game.is_paused and ui.every("time", step_time(game)) and Backlog.is_empty() {
+    game.advance()
+  }
+
   if ui.is_pressed(:char(' ')) { game.is_paused = not game.is_paused }
   if ui.is_pressed(:char('f')) { game.is_fast = not game.is_fast }
   if game.phase is :night(_, _) and ui.is_pressed(:enter) { game.flag_strike() }
