@@ -4,6 +4,7 @@ import ./clock { Tick, noon, time_text }
 import ./fires { Fire }
 import ./game { dawn_of_round, wake_to }
 import ./morning { Morning, one_fire, with_only }
+import ./palette { Colors, Palette }
 import ./players { Player, at_dawn, down }
 import ./replay { Replay }
 import ./screens { Screen, Window, slope }
@@ -92,6 +93,14 @@ test "a tree's first sighting is the first moment that it changed the morning's 
   if story.first_seen is some(first) {
     expect morning_screen(day, [story.fire], first) != morning_screen(day, [], first)
   }
+}
+
+test "smoke that only just clears a crest shows at its first sighting, even with no colors"
+    with Palette = Colors { is_true_color: false } {
+  day = at_dawn(24).morning()
+  story = Replay.new(day).stories[0]
+  first = story.first_seen else panic("this tree shows")
+  expect morning_screen(day, [story.fire], first).find("·~()").size > 0
 }
 
 test "a tree that never showed is listed as never visible" {
