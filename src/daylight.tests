@@ -22,15 +22,36 @@ test "every puff in sight leaves a mark, and nothing else does" (seed: u32, now:
   }
 }
 
+test "with few colors, any one puff in the picture is drawn as a character" (seed: u32, now: Tick) {
+  day = dawn(seed)
+  air = day.air(now)
+  for (columns, rows) in [(60, 8), (80, 16)] {
+    var bare = Picture.new(columns, rows, is_coarse: true)
+    scenery.paint(edit bare, day.land, :day(now))
+    for puff in air.mist + air.smoke + air.blazes {
+      row = bare.row_of(slope_to(puff.spot.depth, puff.height))
+      if row < 0 { continue }
+      var painted = copy bare
+      paint_puffs(edit painted, day.land, [puff], pale, now)
+
+      // It may have been moved up over a crest.
+      column = bare.column_of(F64(puff.spot.bearing))
+      expect [row, row - 1, row - 2].any(
+        at => painted.cell(column, at)?.glyph is some('·' | '~' | '(' | ')')
+      )
+    }
+  }
+}
+
 // The ridge that scenery has drawn in the top eighth of a cell. If it's nearer than a puff's, it
 // leaves no room for that puff.
 fn ridge_at_top(canvas: Picture, land: Land, column: Int, row: Int) -> Ridge? {
   land.ground_seen(canvas.bearing_at(column), canvas.slope_at(F64(row) + 0.0625))?.ridge()
 }
 
-fn is_over_nearer_ridge(day: Morning, columns: Size, rows: Size) -> Bool {
+fn is_over_nearer_ridge(day: Morning, columns: Size, rows: Size, is_coarse: Bool = false) -> Bool {
   air = day.air(day.now)
-  var bare = Picture.new(columns, rows)
+  var bare = Picture.new(columns, rows, is_coarse)
   scenery.paint(edit bare, day.land, :day(day.now))
   (air.mist + air.smoke + air.blazes).group_by(puff => puff.spot.ridge()).any((ridge, puffs) => {
     var painted = copy bare
@@ -56,10 +77,15 @@ fn is_over_nearer_ridge(day: Morning, columns: Size, rows: Size) -> Bool {
   })
 }
 
-test "no wisp is painted on a ridge that stands in front of it" (seed: u32, now: Tick) {
+test "no wisp is painted on a ridge that stands in front of it" (
+  seed: u32,
+  now: Tick,
+  is_coarse: Bool,
+) {
   var day = dawn(seed)
   while day.now < now { day.advance() }
-  expect not is_over_nearer_ridge(day, 60, 8) and not is_over_nearer_ridge(day, 80, 16)
+  expect not is_over_nearer_ridge(day, 60, 8, is_coarse)
+    and not is_over_nearer_ridge(day, 80, 16, is_coarse)
 }
 
 test "a puff that has just cleared a crest isn't painted in front of it" {

@@ -1,4 +1,5 @@
 // Rule 7 on the screen: every tree is where it stood, with the time when it could first be seen.
+import colors { ColorSupport }
 import extra/tui
 import ./clock { Tick, noon, time_text }
 import ./fires { Fire }
@@ -66,41 +67,55 @@ test "the replay shows the air of the moment that it has reached" (
   expect screen.shows_just(air.mist + air.smoke + air.blazes, "B12345")
 }
 
-// The screen that the lookout has at one time, with these fires and no mist.
-fn morning_screen(day: Morning, lit: [Fire], now: Int) -> Screen {
-  var player = at_dawn(1)
+// The screen that the lookout has at one time, with these fires and no mist. It's read from a
+// terminal with these colors.
+fn morning_screen(
+  day: Morning,
+  lit: [Fire],
+  now: Int,
+  window: Window,
+  palette: ColorSupport,
+) -> Screen {
+  var player = at_dawn(1, window.size)
   wake_to(edit player.game, with_only(day, lit))
 
   // The sight goes to the far side, where its brackets can't cover the first puff.
   player.game.aim(if day.fires[0].root.bearing < 120 { 240 } else { -240 }, 0)
   _ = player.skip(now)
-  player.screen()
+  frame = with Palette = Colors { is_true_color: palette is :true_color } { player.frame() }
+  var display = tui.Display.new(tui.Modes { palette })
+  var terminal = tui.Pane.new(frame.columns, frame.rows, 0)
+  _ = terminal.push(display.draw(frame))
+  Screen.of(terminal.frame(0))
 }
 
 test "a tree's first sighting is the first moment that it changed the morning's screen" (
   seed: u32,
   sooner: Tick,
+  window: Window,
+  palette: ColorSupport,
 ) {
   day = at_dawn(seed).morning()
   story = Replay.new(day).stories[0]
   unseen_until = story.first_seen else story.fire.runs_at
   for at in [unseen_until - 1, sooner] {
     if 0 <= at < min(unseen_until, story.fire.runs_at) {
-      expect morning_screen(day, [story.fire], at) == morning_screen(day, [], at)
+      expect morning_screen(day, [story.fire], at, window, palette)
+        == morning_screen(day, [], at, window, palette)
     }
   }
 
   if story.first_seen is some(first) {
-    expect morning_screen(day, [story.fire], first) != morning_screen(day, [], first)
+    expect morning_screen(day, [story.fire], first, window, palette)
+      != morning_screen(day, [], first, window, palette)
   }
 }
 
-test "smoke that only just clears a crest shows at its first sighting, even with no colors"
-    with Palette = Colors { is_true_color: false } {
+test "smoke that only just clears a crest shows at its first sighting, even with no colors" {
   day = at_dawn(24).morning()
   story = Replay.new(day).stories[0]
   first = story.first_seen else panic("this tree shows")
-  expect morning_screen(day, [story.fire], first).find("·~()").size > 0
+  expect morning_screen(day, [story.fire], first, :usual, :no_color).find("·~()").size > 0
 }
 
 test "a tree that never showed is listed as never visible" {
