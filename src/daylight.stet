@@ -57,7 +57,7 @@ fn paint_puffs(
 
   for (column, row), haze in hazes {
     opacity = 1.0 - (-F64(haze.density * picture.columns * picture.rows) / thick_haze).exp()
-    ground = land.ground_seen(picture.bearing_at(column), picture.slope_at(F64(row) + 0.95))
+    ground = scenery.ground_drawn(picture, land, column, row, eighth: 0)
     edit cell = picture.cell(column, row) else continue
     if cell.is_crest() and ground is some(spot) and Int(spot.ridge()) < Int(haze.nearest) {
       // The crest stays in front of a wisp that's rising behind it.
@@ -77,9 +77,11 @@ fn paint_puffs(
 // than at the puff's. A puff that has just cleared it goes above it, so as not to seem to be in
 // front.
 fn open_row(picture: Picture, land: Land, column: Int, puff: Puff) -> Int {
+  // In a crest's own cell a puff is only a tint, which is lost with few colors. So there it needs a
+  // cell that's clear to the bottom.
+  eighth = if picture.is_coarse { 0 } else { 7 }
   var row = picture.row_of(slope_to(puff.spot.depth, puff.height))
-  while land.ground_seen(picture.bearing_at(column), picture.slope_at(F64(row) + 0.5 / 8.0))
-        is some(ground)
+  while scenery.ground_drawn(picture, land, column, row, eighth) is some(ground)
       and Int(ground.ridge()) < Int(puff.spot.ridge()) {
     row -= 1
   }

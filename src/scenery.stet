@@ -38,6 +38,12 @@ pub fn paint(edit picture: Picture, land: Land, light: Light) {
   }
 }
 
+// The ground that one eighth of a cell shows, counting from the bottom, or none for the sky.
+pub fn ground_drawn(picture: Picture, land: Land, column: Int, row: Int, eighth: Int) -> Spot? {
+  slope = picture.slope_at(F64(row + 1) - (F64(eighth) + 0.5) / 8.0)
+  land.ground_seen(picture.bearing_at(column), slope)
+}
+
 fn cell_at(picture: Picture, land: Land, light: Light, column: Int, row: Int) -> Cell {
   bearing = picture.bearing_at(column)
   sky = if picture.is_coarse and light is :day(_) {
@@ -48,11 +54,7 @@ fn cell_at(picture: Picture, land: Land, light: Light, column: Int, row: Int) ->
 
   ground_color = if picture.is_coarse { flat_ground_color } else { shaded_ground_color }
 
-  // What each eighth of the cell shows, from the bottom up.
-  seen = List.filled_by(8, eighth => {
-    land.ground_seen(bearing, picture.slope_at(F64(row + 1) - (F64(eighth) + 0.5) / 8.0))
-  })
-
+  seen = List.filled_by(8, eighth => ground_drawn(picture, land, column, row, eighth))
   lowest = seen[0] else return Cell { ink: sky, paper: sky }
   filled = seen.count(spot => spot?.ridge() == lowest.ridge())
   near = ground_color(land, light, seen[filled / 2] else lowest)
