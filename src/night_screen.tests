@@ -46,6 +46,23 @@ test "each bolt comes down where it struck, over a mark that stays through the m
   expect player.screen().marks() == feet.sorted()
 }
 
+test "these bolts end on the ridge that they struck, and not on the one in front" {
+  (seed, number, ridge, end) = each(
+    (39, 2, Ridge.tamarack, "✶"),
+    (0, 6, Ridge.divide, "┃"),
+    // This one is in a dip of the nearest ridge, where there's no crest to come down behind.
+    (25, 5, Ridge.cedar, "✶"),
+  )
+
+  var player = Player.new(u32(seed))
+  while player.logged() < number { player.game.advance() }
+  screen = player.screen()
+  (column, row) = screen.find(bolt).last() else panic("there's no bolt")
+  expect player.flash()?.strike.spot.ridge() == ridge
+  expect "{screen.picture[row][column].glyph}" == end
+  expect screen.eighths_of(player.land(), ridge, column, row) > 0
+}
+
 test "a bolt is on the screen for all of its beats, and turns orange only if it lingers" {
   var player = Player.new(2, Window.smallest.size), beats = List<Int>(), is_orange = List<Bool>()
   _ = player.press(each("", "f"))
