@@ -1,8 +1,8 @@
 // Rule 1 on the screen: each bolt is shown where it struck, and its mark and its ridges stay put.
 import ./clock { noon }
-import ./land { Land, Ridge }
+import ./land { Land, Ridge, Spot }
 import ./players { Player }
-import ./screens { Screen, Window, columns_with, horizon }
+import ./screens { Screen, Window, columns_with, horizon, slope }
 import ./storm { Flash }
 
 const bolt = "\u{2572}┃\u{2571}✶"
@@ -44,6 +44,40 @@ test "each bolt comes down where it struck, over a mark that stays through the m
   expect feet.size == 13 and player.screen().marks() == feet.sorted()
   _ = player.skip(noon)
   expect player.screen().marks() == feet.sorted()
+}
+
+test "the end of each bolt tells which ridge it struck" (seed: u32, window: Window) {
+  var player = Player.new(seed, window.size)
+  country = player.land()
+  while player.game.phase is :night(_, _) {
+    if player.flash() is some(flash) and flash.age == 0 {
+      expect_end_at(player.screen(), country, flash.strike.spot)
+    }
+
+    player.game.advance()
+  }
+}
+
+fn expect_end_at(screen: Screen, country: Land, spot: Spot) {
+  (column, row) = screen.find(bolt).last() else panic("there's no bolt")
+  shares =
+    List.filled_by(screen.picture.size, at => screen.eighths_of(country, spot.ridge(), column, at))
+  ground = slope(spot, country.height(spot))
+  if spot.depth >= 8 and ground < horizon(country, Spot { ..spot, depth: spot.depth / 8 * 8 - 1 }) {
+    // It goes down its own ridge as far as the crest in front, and no further.
+    expect screen.find("✶").is_empty() and shares.find_last_where(share => share > 0) == row
+    return
+  }
+
+  // The star's cell is mostly its own ridge, if any is, and no such cell is nearer to the strike.
+  expect screen.find("✶") == [(column, row)]
+  enough = min(5, shares.max() else panic("there are rows"))
+  expect shares[row] >= enough
+  for at, share in shares {
+    if share >= enough {
+      expect (at - screen.row(ground)).abs() >= (row - screen.row(ground)).abs()
+    }
+  }
 }
 
 test "these bolts end on the ridge that they struck, and not on the one in front" {
