@@ -33,5 +33,6 @@
 - The morning always lasts until noon, so that its end doesn't give away that every fire is out.
 - A tree is first visible when one puff of its pale smoke is in sight, however faint. The black smoke
   of a fire that has run doesn't count.
+- A bolt's star may be moved up or down a little, so that it stands on the ridge that was struck.
 - Without true color, a wisp that has just cleared a crest is drawn in the row above that crest.
 - Pause and fast time end when the night, the morning or the replay does. Seeking pauses the replay.

@@ -1,5 +1,5 @@
 // Paints the storm over the ridges: rain, and each bolt on its way to the ground.
-import ./land { Land, slope_to }
+import ./land { Land, Spot, depths_per_ridge, slope_to }
 import ./picture { Cell, Picture, rgb, scatter }
 import ./scenery
 import ./storm { Flash, Storm }
@@ -41,22 +41,48 @@ fn paint_rain(edit picture: Picture, beat: Int) {
 // The bolt ends in a star where it meets the ground, or else goes down behind the crest in front.
 fn paint_bolt(edit picture: Picture, land: Land, flash: Flash) {
   spot = flash.strike.spot
-  ground = land.height(spot)
-  is_in_sight = land.can_see(spot, ground)
-  var lowest_seen = ground
-  while not land.can_see(spot, lowest_seen) { lowest_seen += 1 }
-
+  has_star = not is_behind_crest(land, spot)
   ink = if flash.strike.lingers { white_hot.toward(ember, F64(flash.age) / 4.0) } else { white_hot }
-  foot = picture.row_of(slope_to(spot.depth, lowest_seen))
+  foot = foot_row(picture, land, spot)
   var column = picture.column_of(F64(spot.bearing))
   for row in reverse 0..=foot {
     lean = if row == foot { 0 } else { (scatter(spot.bearing, row) * 3.0).to_int_clamped(0, 2) - 1 }
     jog = if 0 <= column + lean < picture.columns { lean } else { 0 }
-    glyph = if row == foot and is_in_sight { '✶' } else { bolt_glyphs[jog + 1] }
+    glyph = if row == foot and has_star { '✶' } else { bolt_glyphs[jog + 1] }
     if edit picture.cell(column + jog, row) is some(cell) {
       cell = Cell { glyph, ink, paper: cell.color().toward(ink, 0.1 + 0.12 * brightness(flash)) }
     }
 
     column += jog
   }
+}
+
+// Whether the ridge in front hides this spot. A dip in its own ridge doesn't count.
+fn is_behind_crest(land: Land, spot: Spot) -> Bool {
+  if spot.ridge() is :cedar { return false }
+  crest = Spot { ..spot, depth: Int(spot.ridge()) * depths_per_ridge - 1 }
+  slope_to(spot.depth, land.height(spot)) < slope_to(crest.depth, land.height(crest))
+}
+
+// A bolt's end is all that tells its ridge, so it goes by the ridges as they're drawn in its
+// column. They may stand a little higher or lower there than at the strike's own bearing.
+fn foot_row(picture: Picture, land: Land, spot: Spot) -> Int {
+  column = picture.column_of(F64(spot.bearing))
+  shares = List.filled_by(picture.rows, row => {
+    List
+      .filled_by(8, eighth => scenery.ground_drawn(picture, land, column, row, eighth))
+      .count(ground => ground?.ridge() == spot.ridge())
+  })
+
+  foot = if is_behind_crest(land, spot) {
+    shares.find_last_where(share => share > 0)
+  } else {
+    // The nearest cell that's mostly this ridge, or failing that, the one that has most of it.
+    struck = picture.row_of(slope_to(spot.depth, land.height(spot)))
+    List
+      .filled_by(picture.rows, row => (-min(shares[row], 5), (row - struck).abs()))
+      .find_min_by(rank => rank)
+  }
+
+  foot else panic("every ridge shows in every column")
 }

@@ -15,7 +15,7 @@ fn bolt_rows(picture: Picture) -> List<Int> {
   rows
 }
 
-test "a bolt runs unbroken from the top, and has a star only if its foot is in sight" (
+test "a bolt runs unbroken from the top, and has a star unless a nearer ridge hides its foot" (
   seed: u32,
   spot: Spot,
 ) {
@@ -28,6 +28,8 @@ test "a bolt runs unbroken from the top, and has a star only if its foot is in s
     expect drawn.size >= 2 and drawn == List.filled_by(drawn.size, row => row)
 
     foot = canvas.cell(canvas.column_of(F64(spot.bearing)), drawn.size - 1)?.glyph
-    expect foot == if country.can_see(spot, country.height(spot)) { '✶' } else { '┃' }
+    met = country.ground_seen(spot.bearing, slope_to(spot.depth, country.height(spot)) + 1e-9)
+    is_hidden = met is some(ground) and Int(ground.ridge()) < Int(spot.ridge())
+    expect foot == if is_hidden { '┃' } else { '✶' }
   }
 }

@@ -24,16 +24,12 @@ test "each bolt comes down where it struck, over a mark that stays through the m
   window: Window,
 ) {
   var player = Player.new(seed, window.size), feet = List<Int>()
-  country = player.land()
   while player.game.phase is :night(_, _) {
     if player.flash() is some(flash) and flash.age == 0 {
       spot = flash.strike.spot
       screen = player.screen()
-      (column, row) = screen.find(bolt).last() else panic("there's no bolt")
+      (column, _) = screen.find(bolt).last() else panic("there's no bolt")
       expect column == screen.column(spot.bearing)
-
-      // It stops at the ground, or at the crest in front, to within the meter that's drawn.
-      expect screen.row(horizon(country, spot) + 0.25) <= row <= screen.row(horizon(country, spot))
       feet.push(column)
       expect screen.marks() == feet.sorted()
     }
@@ -128,6 +124,22 @@ test "a bolt waits for a player who opens the help, pauses or shrinks the window
   for _ in 0..20 { _ = player.wait() }
   if key is some(keys) { _ = player.press(keys) } else { player.session.resize((80, 24)) }
   expect player.screen() == before
+}
+
+test "the window can be given any height in the middle of a bolt" {
+  var player = Player.new(1)
+  while player.game.phase is :night(_, _) {
+    if player.flash()?.age == 0 {
+      for rows in 0..=16 {
+        player.session.resize((80, 24))
+        _ = player.frame()
+        player.session.resize((60, rows))
+        expect player.look().contains("Night 1") == (rows == 16)
+      }
+    }
+
+    player.game.advance()
+  }
 }
 
 test "a flag is under the bolt that was flagged" (seed: u32, window: Window) {

@@ -86,7 +86,12 @@ pub fn Screen.crest_row(self, land: Land, bearing: Int, ridge: Ridge) -> Int {
 pub fn Screen.eighths_of(self, land: Land, ridge: Ridge, column: Int, row: Int) -> Int {
   crest = Spot { bearing: @bearing(column), depth: 8 * Int(ridge) + 7 }
   top = horizon(land, crest)
-  bottom = if ridge is :cedar { -1000.0 } else { horizon(land, Spot { ..crest, depth: crest.depth - 8 }) }
+  bottom = if ridge is :cedar {
+    -1000.0
+  } else {
+    horizon(land, Spot { ..crest, depth: crest.depth - 8 })
+  }
+
   [0, 1, 2, 3, 4, 5, 6, 7].count(eighth => {
     bottom < 110.0 - 290.0 * (F64(row) + (F64(eighth) + 0.5) / 8.0) / F64(@picture.size) <= top
   })
