@@ -194,3 +194,11 @@ test "a narrow window lists whole keys, and still says how to get help" {
   player.sleep_until_morning()
   expect player.look().lines().last()?.trim() == "enter send  space pause  f fast  ? help  q quit"
 }
+
+test "the smallest window has a scout's whole report, and the replay's whole seed" {
+  var player = at_dawn(123456, (least_columns, least_rows))
+  _ = player.press("\t1")
+  _ = player.skip(80)
+  expect player.screen().below[2].ends_with(" at 277° on Tamarack Ridge!")
+  expect player.skip(clock.noon).contains("seed 123456")
+}
