@@ -202,3 +202,32 @@ test "the smallest window has a scout's whole report, and the replay's whole see
   expect player.screen().below[2].ends_with(" at 277° on Tamarack Ridge!")
   expect player.skip(clock.noon).contains("seed 123456")
 }
+
+type Narrow = Int where 60 <= it <= 80
+
+// The last scouts leave in time to report before noon.
+type Departure = Int where 0 <= it < 590
+
+test "no words are cut off in any window that the game accepts" (
+  seed: u32,
+  columns: Narrow,
+  leaves: Departure,
+) {
+  var player = Player.new(seed, (columns, least_rows))
+  expect not player.press(" ").contains("…") and not player.press("?").contains("…")
+
+  // A fourth round has the most trees. Two scouts go to one, and the third to another ridge.
+  player.game = game.dawn_of_round(seed, 4)
+  player.game.is_reading_help = false
+  _ = player.skip(leaves)
+  root = player.morning().fires[0].root
+  player.aim_at(root)
+  expect not player.press(" 12" + (if root.ridge() is :cedar { up } else { down }) + "33")
+    .contains("…")
+  expect not player.skip(130).contains("…")
+
+  _ = player.skip(clock.noon)
+  screen = player.press(" ")
+  expect not screen.contains("…") and screen.contains("seed {seed}")
+  expect screen.contains("season: {player.game.caught} of {player.game.fires}")
+}
