@@ -25,13 +25,16 @@ table state_glyph(state: State) -> Str {
 
 pub fn show(replay: Replay, flagged: Set<Spot>, footnote: Str) {
   panels.panorama(replay.morning.strikes, flagged, (edit picture) => paint(edit picture, replay))
-  ui.with_size(height: :fixed(replay.stories.size + 1), (columns, _) => {
+  ui.with_size(height: :fit, (columns, _) => {
+    // The footnote has a line of its own if it doesn't fit beside the legend.
+    is_beside = State.all.sum(state => legend_entry(state).char_count()) + footnote.size < columns
     ui.row(() => {
       legend()
-      ui.label("{footnote} ", align: :right, width: :fill)
+      if is_beside { ui.label("{footnote} ", align: :right, width: :fill) }
     })
 
     for index, story in replay.stories { story_line(index + 1, story, replay.at, columns) }
+    if not is_beside { ui.label(" {footnote}") }
   })
 }
 
@@ -55,12 +58,12 @@ fn paint(edit picture: Picture, replay: Replay) {
 fn legend() {
   ui.row(
     () => for state in State.all {
-      ui.label(" {state_glyph(state)} {state.name} ", style: Style {
-        color: state_color(state).color(),
-      })
+      ui.label(legend_entry(state), style: Style { color: state_color(state).color() })
     }
   )
 }
+
+fn legend_entry(state: State) -> Text { " {state_glyph(state)} {state.name} " }
 
 // The words take up to this many columns, and the timeline has the rest.
 const words_width = 57

@@ -78,26 +78,31 @@ pub fn scout_line(morning: Morning, scout: Scout) {
       width: :fixed(21),
     )
     if latest is some(trip) {
-      (words, style) = report(morning, trip)
-      ui.label(words, style: style, width: :fill)
+      ui.with_size(height: :fixed(1), (room, _) => {
+        (words, style) = report(morning, trip, room)
+        ui.label(words, style: style)
+      })
     }
   })
 }
 
-// A scout has nothing to tell until they get there.
-fn report(morning: Morning, trip: Trip) -> (Text, Style) {
+// A scout has nothing to tell until they get there, and is brief if there's little room.
+fn report(morning: Morning, trip: Trip, room: Size) -> (Text, Style) {
   there = place(trip.target)
   if morning.now < trip.arrives() {
     return ("Due at {there} by {due_text(trip.arrives())}", plain)
   }
 
-  match morning.finding(trip) {
-    :put_out(1) => ("Put out a smoldering tree at {there}!", good)
-    :put_out(count) => ("Put out {count} smoldering trees at {there}!", good)
-    :too_late => ("Too late. It's in the treetops at {there}", bad)
-    :already_out => ("Cold ashes, already put out, at {there}", plain)
-    :nothing => ("Only wet trees at {there}", plain)
+  (full, brief, style) = match morning.finding(trip) {
+    :put_out(1) => ("Put out a smoldering tree at {there}!", "Put out 1 at {there}!", good)
+    :put_out(count) =>
+      ("Put out {count} smoldering trees at {there}!", "Put out {count} at {there}!", good)
+    :too_late => ("Too late. It's in the treetops at {there}", "Too late at {there}", bad)
+    :already_out => ("Cold ashes, already put out, at {there}", "Already out at {there}", plain)
+    :nothing => ("Only wet trees at {there}", "No fire at {there}", plain)
   }
+
+  (if full.char_count() <= room { full } else { brief }, style)
 }
 
 // Lists keys, each with what it does. A narrow window leaves out the first ones.

@@ -108,18 +108,22 @@ test "the brackets and the scout's initial stand at the ground that's searched" 
 }
 
 test "a scout's report tells what they came upon" {
-  (leaves, keys, report) = each(
-    (339, "", "Put out a smoldering tree at 270° on Cedar Ridge!"),
-    (340, "", "Too late. It's in the treetops at 270° on Cedar Ridge"),
-    (0, "2", "Cold ashes, already put out, at 270° on Cedar Ridge"),
-    (0, "lll", "Only wet trees at 274° on Cedar Ridge"),
+  (columns, leaves, keys, report) = each(
+    (80, 339, "", "Put out a smoldering tree at 270° on Cedar Ridge!"),
+    (80, 340, "", "Too late. It's in the treetops at 270° on Cedar Ridge"),
+    (80, 0, "2", "Cold ashes, already put out, at 270° on Cedar Ridge"),
+    (80, 0, "lll", "Only wet trees at 274° on Cedar Ridge"),
+    (60, 339, "", "Put out 1 at 270° on Cedar Ridge!"),
+    (60, 340, "", "Too late at 270° on Cedar Ridge"),
+    (60, 0, "2", "Already out at 270° on Cedar Ridge"),
+    (60, 0, "k", "No fire at 270° on Tamarack Ridge"),
   )
 
-  var player = at_dawn(1)
+  var player = at_dawn(1, (columns, 24))
   wake_to(edit player.game, one_fire())
   _ = player.skip(leaves)
   _ = player.press(down + keys + "1")
-  _ = player.skip(59)
+  _ = player.skip(crew.walk_time(player.game.sight.ridge) - 1)
   expect player.screen().below[2].contains("Due at")
   _ = player.skip(1)
   expect player.screen().below[2].ends_with(report)
