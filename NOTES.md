@@ -2,7 +2,17 @@
 
 ## Open questions about the spec
 - It says that smoke "may stay hidden behind a ridge". That's taken at its word: now and then a fire
-  never shows in time, and only the strike hints at it. Should every fire be catchable by sight?
+  never shows in time, and only the strike hints at it. That's about 3 fires in 100, such as the
+  third tree of `--seed 33`. Should every fire be catchable by sight?
+- It says that the replay shows when each tree "first became visible". Only pale smoke counts, so a
+  tree can be listed as "never visible" though its black smoke was in sight after it ran, like the
+  first tree of `--seed 32`. Should the replay give that time instead?
+- Enter flags a strike at night and sends a scout in the morning, and dawn comes with no warning,
+  1.5 seconds after the last bolt. So a late flag sends Ada away for up to 165 minutes. Should the
+  morning wait for a key, or should flagging have a key of its own?
+- It asks for colored characters, but the game also runs under NO_COLOR. A blaze then looks like any
+  wisp, the replay doesn't pick out smoke from mist, and only its length marks a lingering bolt.
+  Should those have characters of their own?
 - It gives no score and no ending. A round counts the fires that were caught, and rounds go on until
   the player quits. Nothing is saved.
 
@@ -23,8 +33,8 @@
   fires from the fourth. The player isn't told how many fires there are until the replay.
 - Each round has new ridges. A seed gives the same rounds however they're played.
 - Time stands still while the help is open or the window is too small, and the storm can be hurried
-  but not skipped. Time also waits for the terminal to take each frame, so a slow connection slows
-  the game.
+  but not skipped. Time also waits for the terminal to take each frame. Frames that a connection
+  has already buffered may still arrive in a rush.
 - Every column between the sight's brackets is searched. The search may also reach under a bracket.
 - Scouts can be sent while the game is paused. They can't be called back or sent on elsewhere.
 - The times at which a scout is due and back are rounded up to the minute, so they're never late.
@@ -35,4 +45,6 @@
   of a fire that has run doesn't count.
 - A bolt's star may be moved up or down a little, so that it stands on the ridge that was struck.
 - Without true color, a wisp that has just cleared a crest is drawn in the row above that crest.
+- A narrow window gives the scouts' reports in fewer words, and the replay's timelines in as few as
+  two cells.
 - Pause and fast time end when the night, the morning or the replay does. Seeking pauses the replay.
