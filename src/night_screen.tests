@@ -178,3 +178,11 @@ test "the night, the morning and the replay all show the ridges that were struck
   _ = player.skip(noon)
   expect shows_ridges(player.screen(), country)
 }
+
+test "an Enter that comes three seconds after the last bolt flags it, and sends nobody" {
+  var player = Player.new(1)
+  while player.logged() < 13 { player.game.advance() }
+  for _ in 0..30 { _ = player.wait() }
+  screen = player.press("\r")
+  expect not screen.contains("Due at") and screen.count("!") == 1
+}
