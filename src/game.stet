@@ -82,6 +82,9 @@ fn nightfall(edit rng: Rng, round: Int) -> Phase {
 
 // Moves time on by one step.
 pub fn Game.advance(edit self) {
+  // Time alone never ends the night.
+  claim if old @phase is :night(_, _) { @phase is :night(_, _) }
+
   // The morning goes a tick at a time, sends nobody by itself, and gives way to its replay at noon.
   claim if old @phase is :morning(was) {
     match @phase {

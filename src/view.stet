@@ -20,6 +20,9 @@ const least_rows = 16
 
 // This runs again after every key or timer, so it changes the game only inside a handler.
 pub fn show(edit game: Game) {
+  // No morning begins unless the player has asked for it.
+  claim before Morning.new(_, _, _, _, _) { ui.is_pressed(key: :char('n')) returned true }
+
   // Time stands still while there's no room for the picture, so that no strike goes unseen.
   ui.with_size((columns, rows) => {
     if columns >= least_columns and rows >= least_rows {

@@ -231,3 +231,29 @@ test "no words are cut off in any window that the game accepts" (
   expect not screen.contains("…") and screen.contains("seed {seed}")
   expect screen.contains("season: {player.game.caught} of {player.game.fires}")
 }
+
+// The moves begin this many beats after the last bolt has appeared.
+type Lateness = Int where 0 <= it <= 40
+
+test "whatever else the player does, the night only ends at an n while the screen offers it" (
+  seed: u32,
+  late: Lateness,
+  moves: List<Move>,
+) {
+  var player = Player.new(seed, (least_columns, least_rows))
+  while player.logged() < 13 { player.game.advance() }
+  _ = player.skip(late)
+  keys = ["n", "\r", " ", "f", "?", "\t", "1", "\x1b", left]
+  for move in moves.first_items(20) {
+    is_offered = player.look().contains("The storm has passed.")
+    match move {
+      :key(choice) => _ = player.press(keys[choice % keys.size])
+      :idle(beats) => for _ in 0..beats % 8 { _ = player.wait() }
+      :resize(columns, rows) => player.session.resize((50 + columns / 8, 14 + rows / 32))
+    }
+
+    is_asked = is_offered and move is :key(choice) and keys[choice % keys.size] == "n"
+    expect (player.game.phase is :morning(_)) == is_asked
+    if is_asked { return }
+  }
+}
