@@ -7,9 +7,6 @@
 - It says that the replay shows when each tree "first became visible". Only pale smoke counts, so a
   tree can be listed as "never visible" though its black smoke was in sight after it ran, like the
   first tree of `--seed 32`. Should the replay give that time instead?
-- Enter flags a strike at night and sends a scout in the morning, and dawn comes with no warning,
-  1.5 seconds after the last bolt. So a late flag sends Ada away for up to 165 minutes. Should the
-  morning wait for a key, or should flagging have a key of its own?
 - It asks for colored characters, but the game also runs under NO_COLOR. A blaze then looks like any
   wisp, the replay doesn't pick out smoke from mist, and only its length marks a lingering bolt.
   Should those have characters of their own?
@@ -27,14 +24,20 @@
 7. The replay shows me every smoldering tree, and the true time when I could first have seen it.
 8. Mist and smoke look alike. Until a fire runs or a scout reports, only how a wisp behaves tells me
    which it is.
+9. The morning never begins until I ask for it, and I can't ask until every strike has been shown.
 
 ## Other rules
 - A storm has 13 strikes and leaves 2 or 3 fires in the first round, rising to 16 strikes and 4 or 5
   fires from the fourth. The player isn't told how many fires there are until the replay.
-- Each round has new ridges. A seed gives the same rounds however they're played.
+- Each round has new ridges. A seed gives the same rounds however they're played, and however long
+  the night waits.
 - Time stands still while the help is open or the window is too small, and the storm can be hurried
   but not skipped. Time also waits for the terminal to take each frame. Frames that a connection
   has already buffered may still arrive in a rush.
+- The morning is offered 15 beats after the last bolt has gone, which is 1.5 seconds at the usual
+  pace. An `n` before then, or with the help open, does nothing and isn't remembered. A key counts
+  from when it reaches the game, so an `n` does count if it's typed while the offer is on its way to
+  a slow terminal. The rain goes on while the night waits.
 - Every column between the sight's brackets is searched. The search may also reach under a bracket.
 - Scouts can be sent while the game is paused. They can't be called back or sent on elsewhere.
 - The times at which a scout is due and back are rounded up to the minute, so they're never late.

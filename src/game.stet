@@ -43,8 +43,10 @@ spec fn follows(later: Phase, earlier: Phase) -> Bool {
   match earlier {
     :night(struck, was) => match later {
       :night(land, storm) => land == struck and storm.follows(was)
-      :morning(morning) =>
-        morning.land == struck and morning.strikes == was.log and not was.is_mid_flash()
+      :morning(morning) => morning.land == struck
+        and morning.strikes == was.log
+        and was.log.size == was.strike_count()
+        and was.flash() is none
       :replay(_) => false
     }
     :morning(was) => match later {
@@ -103,15 +105,30 @@ pub fn Game.advance(edit self) {
     :replay(replay) => replay.wind_by(1)
   }
 
-  if @phase is :night(land, storm) and storm.is_over() {
-    forecast = weather(@round)
-    count = @rng.between(forecast.least_fires, forecast.most_fires)
-    @begin(:morning(Morning.new(edit @rng, land, storm, count, forecast.dampness)))
-  } else if @phase is :morning(morning) and morning.is_over() {
+  if @phase is :morning(morning) and morning.is_over() {
     replay = Replay.new(morning)
     @fires += replay.stories.size
     @caught += replay.caught()
     @begin(:replay(replay))
+  }
+}
+
+// Does nothing until the storm has passed.
+pub fn Game.begin_morning(edit self) {
+  claim if old @phase is :night(_, was) and was.is_over() {
+    @phase is :morning(morning)
+      and morning.now == 0
+      and morning.crew.trips.is_empty()
+      and @flagged == old @flagged
+      and not (@is_paused or @is_fast)
+  } else {
+    identical(self, old self)
+  }
+
+  if @phase is :night(land, storm) and storm.is_over() {
+    forecast = weather(@round)
+    count = @rng.between(forecast.least_fires, forecast.most_fires)
+    @begin(:morning(Morning.new(edit @rng, land, storm, count, forecast.dampness)))
   }
 }
 

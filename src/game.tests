@@ -5,11 +5,19 @@ fn Game.morning(self) -> Morning {
   day
 }
 
+// Lets the storm pass without drawing it, and asks for the morning.
+pub fn skip_night(edit season: Game) {
+  while season.phase is :night(_, night) and not night.is_over() { season.advance() }
+  season.begin_morning()
+}
+
 pub fn dawn_of_round(seed: u32, round: Int) -> Game {
   var season = Game.new(seed)
-  while season.round < round or season.phase is :night(_, _) {
-    season.advance()
-    if season.round < round { season.next_round() }
+  skip_night(edit season)
+  while season.round < round {
+    for _ in 0..noon { season.advance() }
+    season.next_round()
+    skip_night(edit season)
   }
 
   season
@@ -19,11 +27,12 @@ test "every fire begins where a bolt was on the screen that same night" (seed: u
   var season = Game.new(seed)
   for _ in 0..2 {
     var flashed = Set<Spot>()
-    while season.phase is :night(_, night) {
+    while season.phase is :night(_, night) and not night.is_over() {
       if night.flash() is some(flash) { flashed.add(flash.strike.spot) }
       season.advance()
     }
 
+    season.begin_morning()
     lit = season.morning().fires
     expect lit.size >= 2 and lit.all(fire => flashed.has(fire.root))
     for _ in 0..noon { season.advance() }
@@ -34,7 +43,7 @@ test "every fire begins where a bolt was on the screen that same night" (seed: u
 test "the morning and its replay are on the ridges that the storm struck" (seed: u32) {
   var season = Game.new(seed)
   :night(struck, _) = copy season.phase else panic("a round opens at night")
-  while season.phase is :night(_, _) { season.advance() }
+  skip_night(edit season)
   expect season.morning().land == struck
 
   for _ in 0..noon { season.advance() }
@@ -49,8 +58,11 @@ test "a seed gives the same storms, however they're played" {
   busy.send_anyone()
   for _ in 0..noon { busy.advance() }
   busy.next_round()
-  while busy.phase is :night(_, _) { busy.advance() }
-  expect busy.morning().fires == dawn_of_round(7, 2).morning().fires
+
+  // That's ten minutes, of which the storm takes less than one.
+  for _ in 0..6000 { busy.advance() }
+  busy.begin_morning()
+  expect busy.morning() == dawn_of_round(7, 2).morning()
   expect busy.morning().fires != dawn_of_round(8, 2).morning().fires
 }
 

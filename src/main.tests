@@ -118,16 +118,55 @@ test "however the terminal stalls, it's shown every frame that a quick one is" {
   (Terminal.columns, Terminal.rows) = Window.smallest.size
 
   // That's the whole night and the start of the morning. The last write puts the terminal back.
-  quick = play_remotely(48s, Map())
-  frames = quick[..quick.size - 1]
-  expect frames.size > 380
+  Stdin.after(42s, "n")
+  quick = play_remotely(57s, Map())
+  frames = frames_of(quick[..quick.size - 1])
+  expect frames.size > 380 and frames.count(frame => frame.text().contains("Morning 1")) > 30
 
-  var rng = random.new(1), stalls = Map<Int, Duration>(), time = 52s
-  for write in 2..frames.size {
+  var rng = random.new(1), stalls = Map<Int, Duration>(), dawn = 42s, time = 61s
+  last_of_storm = write_of_offer(quick)
+  for write in 2..quick.size + 100 {
     delay = delays[rng.below(delays.size)]
     stalls[write] = delay
     time += delay
+    if write <= last_of_storm { dawn += delay }
   }
 
-  expect frames.common_prefix(play_remotely(time, stalls)).size == frames.size
+  Stdin.after(dawn, "n")
+  slow = frames_of(play_remotely(time, stalls)).map(frame => frame.runs())
+  expect frames.map(frame => frame.runs()).common_prefix(slow).size == frames.size
+}
+
+const offer = "The storm has passed."
+
+fn write_of_offer(writes: [List<u8>]) -> Int {
+  writes.find_where(bytes => bytes.contains(offer)) else panic("the storm didn't pass")
+}
+
+// What the terminal shows after each write. The wait for the morning counts as one frame, since
+// its length is up to the player.
+fn frames_of(writes: [List<u8>]) -> List<tui.Frame> {
+  var pane = tui.Pane.new(Terminal.columns, Terminal.rows, 0), frames = List<tui.Frame>()
+  for bytes in writes {
+    was_waiting = pane.frame(0).text().contains(offer)
+    _ = pane.push(bytes)
+    frame = pane.frame(0)
+    if not (was_waiting and frame.text().contains(offer)) { frames.push(frame) }
+  }
+
+  frames
+}
+
+test "an n that's typed while the terminal hangs counts only if the storm had passed" {
+  run_as_written()
+  (Terminal.columns, Terminal.rows) = Window.smallest.size
+
+  // The offer comes at about 35 seconds. The terminal hangs on the last bolt, on the frame before
+  // the offer or on the one after it.
+  (later, heading) = each((-18, "Night 1"), (-1, "Night 1"), (1, "Morning 1"))
+  write = write_of_offer(play_remotely(42s, Map())) + later
+  Stdin.after(40s, "n")
+  writes = play_remotely(48s, Map.of_pairs([(write, 10s)]))
+  last = frames_of(writes[..writes.size - 1]).last() else panic("nothing was drawn")
+  expect last.text().contains(heading)
 }

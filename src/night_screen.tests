@@ -24,7 +24,7 @@ test "each bolt comes down where it struck, over a mark that stays through the m
   window: Window,
 ) {
   var player = Player.new(seed, window.size), feet = List<Int>()
-  while player.game.phase is :night(_, _) {
+  while player.is_storming() {
     if player.flash() is some(flash) and flash.age == 0 {
       spot = flash.strike.spot
       screen = player.screen()
@@ -38,6 +38,7 @@ test "each bolt comes down where it struck, over a mark that stays through the m
   }
 
   expect feet.size == 13 and player.screen().marks() == feet.sorted()
+  expect player.press("n").contains("Morning 1") and player.screen().marks() == feet.sorted()
   _ = player.skip(noon)
   expect player.screen().marks() == feet.sorted()
 }
@@ -45,7 +46,7 @@ test "each bolt comes down where it struck, over a mark that stays through the m
 test "the end of each bolt tells which ridge it struck" (seed: u32, window: Window) {
   var player = Player.new(seed, window.size)
   country = player.land()
-  while player.game.phase is :night(_, _) {
+  while player.is_storming() {
     if player.flash() is some(flash) and flash.age == 0 {
       expect_end_at(player.screen(), country, flash.strike.spot)
     }
@@ -93,14 +94,16 @@ test "these bolts end on the ridge that they struck, and not on the one in front
   expect screen.eighths_of(player.land(), ridge, column, row) > 0
 }
 
-test "a bolt is on the screen for all of its beats, and turns orange only if it lingers" {
+test "a bolt is on the screen for all of its beats, even after an early n, and is orange only if it lingers" {
   var player = Player.new(2, Window.smallest.size), beats = List<Int>(), is_orange = List<Bool>()
   _ = player.press(each("", "f"))
-  while player.game.phase is :night(_, _) {
+  while player.is_storming() {
     screen = player.screen()
     beats.grow_to(screen.marks().size, 0)
     is_orange.grow_to(beats.size, false)
     if screen.find(bolt).last() is some((column, row)) {
+      // It's too soon to ask for the morning.
+      if screen.marks().size is 5 | 13 { _ = player.press("n") }
       beats[beats.size - 1] += 1
       is_orange[beats.size - 1] = screen.picture[row][column].style.color == :rgb(255, 150, 50)
     }
@@ -109,6 +112,8 @@ test "a bolt is on the screen for all of its beats, and turns orange only if it 
     _ = player.frame()
   }
 
+  for _ in 0..20 { expect player.wait().contains("The storm has passed.") }
+  _ = player.press("n")
   strikes = player.morning().strikes
   expect beats == strikes.map(strike => if strike.lingers { 14 } else { 6 })
   expect is_orange == strikes.map(strike => strike.lingers)
@@ -128,7 +133,7 @@ test "a bolt waits for a player who opens the help, pauses or shrinks the window
 
 test "the window can be given any height in the middle of a bolt" {
   var player = Player.new(1)
-  while player.game.phase is :night(_, _) {
+  while player.is_storming() {
     if player.flash()?.age == 0 {
       for rows in 0..=16 {
         player.session.resize((80, 24))
@@ -185,4 +190,43 @@ test "an Enter that comes three seconds after the last bolt flags it, and sends 
   for _ in 0..30 { _ = player.wait() }
   screen = player.press("\r")
   expect not screen.contains("Due at") and screen.count("!") == 1
+}
+
+test "the night waits after the storm, and n begins the morning at its usual pace" {
+  var player = Player.new(1, each(Window.smallest, Window.usual).size)
+  _ = player.press(each("", "f"))
+  while player.logged() < 13 { player.game.advance() }
+  marks = player.screen().marks()
+
+  // That's a minute.
+  night = player.skip(600)
+  expect ["Night 1", "13 strikes", "The storm has passed.", "n morning"].all(
+    words => night.contains(words)
+  )
+  expect not night.contains("…") and shows_ridges(player.screen(), player.land())
+  expect player.screen().marks() == marks
+
+  expect player.press("\r").count("!") == 1 and player.press("\r").count("!") == 0
+  dawn = player.press("\r n")
+  expect dawn.contains("Morning 1") and dawn.contains("06:00") and dawn.count("ready") == 3
+  expect not dawn.contains("PAUSED") and not dawn.contains("FAST")
+  expect columns_with(player.screen().scale, "!")
+    == [player.screen().column(player.morning().strikes[12].spot.bearing)]
+
+  _ = player.wait()
+  expect player.morning().now == 1 and player.session.next_timeout() == 200ms
+}
+
+test "the morning is offered a second and a half after the last bolt, and no earlier n counts" {
+  var player = Player.new(1)
+  while player.logged() < 13 or player.flash() is not none { player.game.advance() }
+  for _ in 0..15 {
+    screen = player.press("n")
+    expect not screen.contains("The storm has passed.") and not screen.contains("morning")
+    _ = player.wait()
+  }
+
+  expect player.look().contains("The storm has passed.")
+  expect player.press("?n?").contains("Night 1") and player.wait().contains("Night 1")
+  expect player.press("n").contains("Morning 1")
 }

@@ -35,10 +35,9 @@ pub fn Player.logged(self) -> Int {
   if @game.phase is :night(_, storm) { storm.log.size } else { 0 }
 }
 
-// Lets the storm pass without drawing it.
-pub fn Player.sleep_until_morning(edit self) {
-  while @game.phase is :night(_, _) { @game.advance() }
-}
+pub fn Player.is_storming(self) -> Bool { @game.phase is :night(_, storm) and not storm.is_over() }
+
+pub fn Player.sleep_until_morning(edit self) { game.skip_night(edit @game) }
 
 pub const up = "\x1b[A"
 pub const down = "\x1b[B"

@@ -31,14 +31,18 @@ pub type Storm {
 }
   claim every method { @follows(old self) }
 
-// A strike is only ever logged by putting its bolt on the screen.
+// All of the storm's strikes, whether or not they've been shown yet.
+pub spec fn Storm.strike_count(self) -> Int { @log.size + @coming.size }
+
+// No strike is dropped, and one is only ever logged by putting its bolt on the screen.
 pub spec fn Storm.follows(self, earlier: Storm) -> Bool {
-  @log == earlier.log
-    or (@flash() is some(flash) and flash.age == 0 and @log == earlier.log + [flash.strike])
+  @strike_count() == earlier.strike_count()
+    and (@log == earlier.log
+      or (@flash() is some(flash) and flash.age == 0 and @log == earlier.log + [flash.strike]))
 }
 
 pub fn Storm.new(edit rng: Rng, count: StrikeCount) -> Storm {
-  claim result.log.is_empty()
+  claim result.log.is_empty() and result.strike_count() == count
 
   var stretches = List.filled_by(stretch_count, index => index + 1)
   rng.shuffle(edit stretches)
@@ -57,13 +61,9 @@ pub fn Storm.new(edit rng: Rng, count: StrikeCount) -> Storm {
 // The bolt that's on the screen now.
 pub fn Storm.flash(self) -> Flash? { @bolt }
 
-pub spec fn Storm.is_mid_flash(self) -> Bool {
-  @flash() is some(flash) and flash.age < flash.strike.length() - 1
-}
-
 pub fn Storm.is_over(self) -> Bool {
-  // Dawn never cuts a bolt short.
-  claim if result { @flash() is none }
+  // Every strike has been shown, and the last bolt has gone.
+  claim if result { @log.size == @strike_count() and @flash() is none }
 
   @coming.is_empty() and @bolt is none and @dark_for >= 15
 }

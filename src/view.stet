@@ -53,7 +53,7 @@ fn play(edit game: Game) {
 
   if ui.is_pressed(:char(' ')) { game.is_paused = not game.is_paused }
   if ui.is_pressed(:char('f')) { game.is_fast = not game.is_fast }
-  if game.phase is :night(_, _) and ui.is_pressed(:enter) { game.flag_strike() }
+  if game.phase is :night(_, _) { night_keys(edit game) }
   if game.phase is :morning(_) { morning_keys(edit game) }
   if game.phase is :replay(_) { replay_keys(edit game) }
   match game.phase {
@@ -92,15 +92,15 @@ fn night_screen(game: Game, land: Land, storm: Storm) {
   ui.column(height: :fixed(text_rows), () => {
     ui.label(" The log keeps each bolt's bearing. Remember its ridge.")
     ui.label(" One that lingers orange is likelier to start a fire.")
+    if storm.is_over() {
+      ui.label(" The storm has passed. Press n for the morning.", style: panels.amber)
+    }
   })
 
-  panels.key_line([
-    ("enter", "flag the last strike"),
-    ("space", "pause"),
-    ("f", "fast"),
-    ("?", "help"),
-    ("q", "quit"),
-  ])
+  var keys: List<(Str, Str)> = [("enter", "flag the last strike")]
+  if storm.is_over() { keys.push(("n", "morning")) }
+  keys.extend([("space", "pause"), ("f", "fast"), ("?", "help"), ("q", "quit")])
+  panels.key_line(keys)
 }
 
 fn morning_screen(game: Game, morning: Morning) {
@@ -138,6 +138,11 @@ fn replay_screen(game: Game, replay: Replay) {
     ("n", "next storm"),
     ("q", "quit"),
   ])
+}
+
+fn night_keys(edit game: Game) {
+  if ui.is_pressed(:enter) { game.flag_strike() }
+  if ui.is_pressed(:char('n')) { game.begin_morning() }
 }
 
 // One column of an 80-column window.

@@ -9,13 +9,13 @@ test "the screen shows trees and the keys" {
 test "each strike is on the screen when it enters the log, and its mark is there in the morning" {
   var player = Player.new(1), bolts = 0
   _ = player.press(each("", "f"))
-  while player.game.phase is :night(_, _) {
+  while player.is_storming() {
     logged = player.logged()
     screen = player.wait()
     if player.logged() > logged and (screen.contains("┃") or screen.contains("✶")) { bolts += 1 }
   }
 
-  expect bolts == 13 and player.look().count("↑") == 13
+  expect bolts == 13 and player.press("n").contains("Morning 1") and player.look().count("↑") == 13
 }
 
 test "the morning's clock runs, and wisps rise" {

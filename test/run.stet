@@ -29,6 +29,8 @@ fn main() {
   wait_for(terminal, edit screen, "THE MORNING AFTER LIGHTNING")
   terminal.add("\rf".bytes)
   wait_for(terminal, edit screen, "13 strikes")
+  wait_for(terminal, edit screen, "The storm has passed.")
+  terminal.add("n".bytes)
   wait_for(terminal, edit screen, "Morning 1")
   terminal.add(" 11".bytes)
   wait_for(terminal, edit screen, "Ada isn't back until")
