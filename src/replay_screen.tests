@@ -156,3 +156,26 @@ test "a timeline turns at the sighting and at the ending, and the smoke is picke
   [(column, row)] = screen.find("·~()") else panic("there isn't one first puff")
   expect screen.picture[row][column].style.color is :rgb(red, _, blue) and Int(red) > Int(blue) + 40
 }
+
+// The replay's line for each tree, with single spaces.
+fn story_lines(edit player: Player) -> List<Text> {
+  player.screen().below[2..2 + player.replay().stories.size]
+    .map(line => line.words().list().join(" "))
+}
+
+test "a tree whose black smoke was the first to show is listed with that time" {
+  var player = Player.new(58)
+  while player.is_storming() { player.game.advance() }
+  _ = player.skip(each(0, 600))
+  _ = player.press("n")
+  _ = player.skip(noon)
+  lines = story_lines(edit player)
+  expect lines.size == 3
+  expect lines[0].starts_with("1 222° Far Divide visible 06:29 ran at 09:28 ")
+  expect lines[1].starts_with("2 301° Granite Ridge visible 07:08 ran at 10:35 ")
+  expect lines[2].starts_with("3 294° Far Divide visible 11:25 ran at 10:16 ")
+  expect not lines[2].contains("~")
+  for time in ["06:29", "07:08", "11:25", "06:29"] {
+    expect player.press("\t").contains("replay {time}")
+  }
+}
