@@ -186,6 +186,10 @@ pub fn Morning.air(self, at: Tick) -> Air {
     if @rescue(fire) is none { fire.blaze().is_all_in(result.blazes, @land, @wind, at) }
   }
 
+  // The replay counts a tree as showing whenever there's smoke of any color here, and only then.
+  claim (result.smoke.size + result.blazes.size > 0)
+    == any fire in @fires { @shows_smoke(fire, at) }
+
   blazes = @fires.filter(fire => @rescue(fire) is none).map(fire => fire.blaze())
   prove every fire in @fires {
     if @rescue(fire) is none { blazes.has(fire.blaze()) }

@@ -1,5 +1,6 @@
 import ./crew { Target }
 import ./land { Spot }
+import ./morning { with_only }
 import ./samples { dawn }
 
 // A fire's smoke keeps its depth, so one that has a depth to itself can be picked out of the air.
@@ -13,6 +14,23 @@ test "a tree's first sighting is when its smoke first appeared in the morning's 
   first = story.first_seen else noon + 1
   for at in [first / 2, max(first - 1, 0), min(first, noon)] {
     expect day.air(at).smoke.any(puff => puff.spot.depth == story.fire.root.depth) == (at >= first)
+  }
+}
+
+// A tree that only shows once it has run is rare, so this lights every strike, late and briefly.
+test "a tree's first sighting is the first moment with any of its smoke in the air, up to noon" (
+  seed: u32,
+) {
+  day = dawn(seed)
+  for strike in day.strikes {
+    fire = Fire { root: strike.spot, wakes_at: 150, breath: 22, rest: 30, runs_at: 400 }
+    alone = with_only(day, [fire])
+    first = List.filled_by(noon + 1, at => at).first_where(at => {
+      air = alone.air(at)
+      not (air.smoke + air.blazes).is_empty()
+    })
+
+    expect Replay.new(alone).stories[0].first_seen == first
   }
 }
 

@@ -7,7 +7,7 @@ import ./game { dawn_of_round, wake_to }
 import ./morning { Morning, one_fire, with_only }
 import ./palette { Colors, Palette }
 import ./players { Player, at_dawn, down }
-import ./replay { Replay }
+import ./replay { Replay, Story }
 import ./screens { Screen, Window, slope }
 
 // The replay of a fourth round, which has the most trees, with a scout sent to one of them.
@@ -96,10 +96,27 @@ test "a tree's first sighting is the first moment that it changed the morning's 
   palette: ColorSupport,
 ) {
   day = at_dawn(seed).morning()
+  expect_first_change(day, Replay.new(day).stories[0], sooner, window, palette)
+}
+
+test "that goes for black smoke too, and for a tree that never showed" {
+  (seed, tree) = each((58, 2), (32, 0))
+  whole = at_dawn(u32(seed)).morning()
+  day = with_only(whole, [whole.fires[tree]])
   story = Replay.new(day).stories[0]
-  unseen_until = story.first_seen else story.fire.runs_at
+  expect_first_change(day, story, story.fire.runs_at, each(Window.all), each(ColorSupport.all))
+}
+
+fn expect_first_change(
+  day: Morning,
+  story: Story,
+  sooner: Tick,
+  window: Window,
+  palette: ColorSupport,
+) {
+  unseen_until = story.first_seen else noon
   for at in [unseen_until - 1, sooner] {
-    if 0 <= at < min(unseen_until, story.fire.runs_at) {
+    if 0 <= at < unseen_until {
       expect morning_screen(day, [story.fire], at, window, palette)
         == morning_screen(day, [], at, window, palette)
     }
