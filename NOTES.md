@@ -4,9 +4,6 @@
 - It says that smoke "may stay hidden behind a ridge". That's taken at its word: now and then a fire
   never shows in time, and only the strike hints at it. That's about 3 fires in 100, such as the
   third tree of `--seed 33`. Should every fire be catchable by sight?
-- It says that the replay shows when each tree "first became visible". Only pale smoke counts, so a
-  tree can be listed as "never visible" though its black smoke was in sight after it ran, like the
-  first tree of `--seed 32`. Should the replay give that time instead?
 - It asks for colored characters, but the game also runs under NO_COLOR. A blaze then looks like any
   wisp, the replay doesn't pick out smoke from mist, and only its length marks a lingering bolt.
   Should those have characters of their own?
@@ -21,7 +18,7 @@
 5. Smoke keeps returning to one root. Mist rises from hollows, and is gone soon after the sun
    reaches them.
 6. A scout who reaches a smoldering tree in time puts it out.
-7. The replay shows me every smoldering tree, and the true time when I could first have seen it.
+7. The replay shows me every smoldering tree, and the first moment when any of its smoke was in sight.
 8. Mist and smoke look alike. Until a fire runs or a scout reports, only how a wisp behaves tells me
    which it is.
 9. The morning never begins until I ask for it, and I can't ask until every strike has been shown.
@@ -44,8 +41,9 @@
 - A scout finds a tree in the search area even if it isn't smoking just then, and takes as long
   whatever is found. One who arrives at the moment that a fire runs is too late.
 - The morning always lasts until noon, so that its end doesn't give away that every fire is out.
-- A tree is first visible when one puff of its pale smoke is in sight, however faint. The black smoke
-  of a fire that has run doesn't count.
+- A tree is first visible when one puff of its smoke is in sight, pale or black and however faint, up
+  to and including noon. So that time may be after it ran, and its timeline then has no `~`. "Never
+  visible" means that neither showed.
 - A bolt's star may be moved up or down a little, so that it stands on the ridge that was struck.
 - Without true color, a wisp that has just cleared a crest is drawn in the row above that crest.
 - A narrow window gives the scouts' reports in fewer words, and the replay's timelines in as few as

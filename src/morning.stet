@@ -147,10 +147,24 @@ pub fn Morning.smoke_from(self, fire: Fire, at: Tick) -> List<Puff> {
   wisps.in_sight(fire.smoke(@smolders_until(fire)), @land, @wind, at)
 }
 
-pub fn Morning.shows_smoke(self, fire: Fire, at: Tick) -> Bool {
-  claim result == (@smoke_from(fire, at).size > 0)
+// The same for its black smoke, of which there's none if it's put out.
+pub fn Morning.blaze_from(self, fire: Fire, at: Tick) -> List<Puff> {
+  claim every puff in result { @land.can_see(puff.spot, puff.height) }
+  claim every puff in result {
+    @rescue(fire) is none
+      and any born in fire.runs_at..noon { puff.left(fire.root, born, @wind, at) }
+  }
 
-  not @smoke_from(fire, at).is_empty()
+  claim if @rescue(fire) is none { fire.blaze().is_all_in(result, @land, @wind, at) }
+
+  if @rescue(fire) is none { wisps.in_sight([fire.blaze()], @land, @wind, at) } else { [] }
+}
+
+// Whether any of this tree's smoke is in sight, pale or black.
+pub fn Morning.shows_smoke(self, fire: Fire, at: Tick) -> Bool {
+  claim result == (@smoke_from(fire, at).size + @blaze_from(fire, at).size > 0)
+
+  not (@smoke_from(fire, at).is_empty() and @blaze_from(fire, at).is_empty())
 }
 
 // All that the lookout can see in the air at one time.
@@ -182,6 +196,7 @@ pub fn Morning.air(self, at: Tick) -> Air {
   // None of it is left out.
   claim every wisp in @mist { wisp.is_all_in(result.mist, @land, @wind, at) }
   claim result.smoke == @fires.flat_map(fire => @smoke_from(fire, at))
+  claim result.blazes == @fires.flat_map(fire => @blaze_from(fire, at))
   claim every fire in @fires {
     if @rescue(fire) is none { fire.blaze().is_all_in(result.blazes, @land, @wind, at) }
   }
@@ -190,14 +205,9 @@ pub fn Morning.air(self, at: Tick) -> Air {
   claim (result.smoke.size + result.blazes.size > 0)
     == any fire in @fires { @shows_smoke(fire, at) }
 
-  blazes = @fires.filter(fire => @rescue(fire) is none).map(fire => fire.blaze())
-  prove every fire in @fires {
-    if @rescue(fire) is none { blazes.has(fire.blaze()) }
-  }
-
   Air {
     mist: wisps.in_sight(@mist, @land, @wind, at),
     smoke: @fires.flat_map(fire => @smoke_from(fire, at)),
-    blazes: wisps.in_sight(blazes, @land, @wind, at),
+    blazes: @fires.flat_map(fire => @blaze_from(fire, at)),
   }
 }

@@ -4,7 +4,7 @@ import ./crew { Trip }
 import ./fires { Fire }
 import ./morning { Morning }
 
-// One smoldering tree. `first_seen` is none if its pale smoke never came into sight.
+// One smoldering tree. `first_seen` is none if none of its smoke came into sight, pale or black.
 pub data Story { fire: Fire, first_seen: Tick?, rescue: Trip? }
 
 pub type Replay {

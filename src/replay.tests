@@ -13,7 +13,9 @@ test "a tree's first sighting is when its smoke first appeared in the morning's 
 
   first = story.first_seen else noon + 1
   for at in [first / 2, max(first - 1, 0), min(first, noon)] {
-    expect day.air(at).smoke.any(puff => puff.spot.depth == story.fire.root.depth) == (at >= first)
+    air = day.air(at)
+    expect (air.smoke + air.blazes).any(puff => puff.spot.depth == story.fire.root.depth)
+      == (at >= first)
   }
 }
 
@@ -85,7 +87,7 @@ test "the replay's sightings are those of a lookout who watched while sending sc
   errands: [Errand; 3],
 ) {
   var day = dawn(seed), seen = Map<Spot, Int>()
-  while not day.is_over() {
+  loop {
     for index, errand in errands {
       if errand.leaves / 2 != day.now { continue }
       root = day.fires[errand.tree % day.fires.size].root
@@ -93,11 +95,11 @@ test "the replay's sightings are those of a lookout who watched while sending sc
     }
 
     for fire in day.fires {
-      if not seen.has(fire.root) and not day.smoke_from(fire, day.now).is_empty() {
-        seen[fire.root] = day.now
-      }
+      puffs = day.smoke_from(fire, day.now) + day.blaze_from(fire, day.now)
+      if not seen.has(fire.root) and not puffs.is_empty() { seen[fire.root] = day.now }
     }
 
+    if day.is_over() { break }
     day.advance()
   }
 

@@ -196,3 +196,19 @@ test "a tree whose black smoke was the first to show is listed with that time" {
     expect player.press("\t").contains("replay {time}")
   }
 }
+
+test "a tree that's put out before any smoke shows is never visible, and has no black smoke" {
+  var player = at_dawn(58)
+  _ = player.skip(each(0, 119))
+  player.aim_at(player.morning().fires[2].root)
+  expect player.press("1").contains("Due at 294° on Far Divide")
+  _ = player.skip(noon)
+  expect story_lines(edit player)[2].starts_with("3 294° Far Divide never visible Ada got it ")
+}
+
+test "a tree that runs with none of its smoke in sight is never visible" {
+  var player = at_dawn(32)
+  _ = player.skip(noon)
+  lines = story_lines(edit player)
+  expect lines[0].contains("never visible ran at 10:55") and lines[1].contains("visible 07:53")
+}
