@@ -6,7 +6,7 @@ import ./fires { Fire }
 import ./game { dawn_of_round, wake_to }
 import ./morning { Morning, one_fire, with_only }
 import ./palette { Colors, Palette }
-import ./players { Player, at_dawn, down }
+import ./players { Player, at_dawn, down, left, right }
 import ./replay { Replay, Story }
 import ./screens { Screen, Window, slope }
 
@@ -211,4 +211,36 @@ test "a tree that runs with none of its smoke in sight is never visible" {
   _ = player.skip(noon)
   lines = story_lines(edit player)
   expect lines[0].contains("never visible ran at 10:55") and lines[1].contains("visible 07:53")
+}
+
+// A tree's line as it's drawn. The cursor is the timeline's one cell in reverse video.
+data Timeline { words: Text, cells: List<Char>, cursor: Int }
+
+fn timelines(edit player: Player) -> List<Timeline> {
+  frame = player.frame()
+  first = Screen.of(frame).picture.size + 4
+  frame.runs()[first..first + player.replay().stories.size].map(runs => {
+    line = runs.flat_map(run => run.text.char_list().map(glyph => (glyph, run.style.reverse)))
+    cells = line.filter(((glyph, _)) => glyph is '·' | '~' | '_' | '▲')
+    expect cells.count(((_, is_cursor)) => is_cursor) == 1
+    Timeline {
+      words: runs.map(run => run.text).join(""),
+      cells: cells.map(((glyph, _)) => glyph),
+      cursor: cells.find_where(((_, is_cursor)) => is_cursor) else panic("there's one"),
+    }
+  })
+}
+
+fn cursors(edit player: Player) -> Text {
+  timelines(edit player).map(line => "{line.cells[line.cursor]}").join("")
+}
+
+test "the cursors turn as the replay reaches each sighting, in a narrow window too" {
+  var player = at_dawn(9, each(Window.smallest, Window.usual).size)
+  _ = player.skip(noon + 25)
+  expect player.press(left.repeat(3)).contains("replay 06:00") and cursors(edit player) == "···"
+  expect player.press("\t").contains("replay 06:08") and cursors(edit player) == "·~·"
+  expect player.press("\t").contains("replay 06:38") and cursors(edit player) == "~~·"
+  expect player.press(right.repeat(72)).contains("replay 12:00") and cursors(edit player) == "▲▲▲"
+  expect timelines(edit player).all(line => line.cells.size >= 12)
 }
