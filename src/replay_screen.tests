@@ -244,3 +244,43 @@ test "the cursors turn as the replay reaches each sighting, in a narrow window t
   expect player.press(right.repeat(72)).contains("replay 12:00") and cursors(edit player) == "▲▲▲"
   expect timelines(edit player).all(line => line.cells.size >= 12)
 }
+
+// What a player who reads a tree's line would expect of it when the clock shows `now`.
+fn state_by_words(words: Str, now: Str) -> Char {
+  times = words.words().filter(word => word.contains(":"))
+  if now >= times[times.size - 1] {
+    return if words.contains(" ran ") { '▲' } else { '_' }
+  }
+
+  if not words.contains("never visible") and now >= times[0] { '~' } else { '·' }
+}
+
+type Width = Int where 60 <= it <= 130
+
+test "at any width and time, each cursor agrees with the clock and with the times on its line" (
+  seed: u32,
+  columns: Width,
+  drawn: Tick,
+) {
+  var player = replay_at(seed, :smallest, 0)
+  player.session.resize((columns, 16))
+  film = player.replay()
+
+  // A listed time is a whole minute, so this tries the ticks on both sides of each turn.
+  turns = film.stories.filter_map(story => story.first_seen)
+    + film.stories.map(story => film.morning.smolders_until(story.fire))
+  for at in [Int(drawn), 0, noon] + turns.flat_map(turn => [turn - 2, turn - 1, turn, turn + 1]) {
+    player.game.wind_replay(at - player.replay().at)
+    now = time_text(player.replay().at)
+    for line in timelines(edit player) {
+      expect line.cells[line.cursor] == state_by_words(line.words, now)
+      expect line.cells.size >= 12
+
+      // The cursor is at its time, and the timeline never turns back, there or anywhere.
+      expect line.cursor == player.replay().at * line.cells.size / (noon + 1)
+      expect line.cells
+        .map(glyph => if glyph == '·' { 0 } else if glyph == '~' { 1 } else { 2 })
+        .is_sorted()
+    }
+  }
+}
