@@ -19,6 +19,7 @@
    reaches them.
 6. A scout who reaches a smoldering tree in time puts it out.
 7. The replay shows me every smoldering tree, and the first moment when any of its smoke was in sight.
+   Its cursor agrees with the times that it lists.
 8. Mist and smoke look alike. Until a fire runs or a scout reports, only how a wisp behaves tells me
    which it is.
 9. The morning never begins until I ask for it, and I can't ask until every strike has been shown.
@@ -46,6 +47,9 @@
   visible" means that neither showed.
 - A bolt's star may be moved up or down a little, so that it stands on the ridge that was struck.
 - Without true color, a wisp that has just cleared a crest is drawn in the row above that crest.
-- A narrow window gives the scouts' reports in fewer words, and the replay's timelines in as few as
-  two cells.
+- A narrow window gives the scouts' reports in fewer words. Every timeline has at least 12 cells, so
+  under 70 columns a tree's ending is shortened to "Ada 07:40" or "ran 10:35".
+- The cell under a timeline's cursor, and the color of the tree's number, give its state at the
+  replay's time. That goes by whole minutes, as the listed times do, so it may turn half a minute
+  before the picture does. Any other cell gives the state at the end of its stretch of time.
 - Pause and fast time end when the night, the morning or the replay does. Seeking pauses the replay.

@@ -33,7 +33,7 @@ pub fn show(replay: Replay, flagged: Set<Spot>, footnote: Str) {
       if is_beside { ui.label("{footnote} ", align: :right, width: :fill) }
     })
 
-    for index, story in replay.stories { story_line(index + 1, story, replay.at, columns) }
+    for index, story in replay.stories { story_line(index + 1, story, replay, columns) }
     if not is_beside { ui.label(" {footnote}") }
   })
 }
@@ -50,7 +50,7 @@ fn paint(edit picture: Picture, replay: Replay) {
     picture.set(picture.column_of(F64(root.bearing)), min(row + 1, picture.rows - 1), Cell {
       glyph: Char(u8('1' + index)),
       ink: rgb(0.0, 0.0, 0.0),
-      paper: state_color(story.state(replay.at)),
+      paper: state_color(replay.state_of(story)),
     })
   }
 }
@@ -65,10 +65,17 @@ fn legend() {
 
 fn legend_entry(state: State) -> Text { " {state_glyph(state)} {state.name} " }
 
-// The words take up to this many columns, and the timeline has the rest.
-const words_width = 57
+// The columns at which a line's ending and its timeline start, and those left blank after it.
+data Layout { ending: Int, timeline: Int, margin: Int }
 
-fn story_line(number: Int, story: Story, at: Int, columns: Int) {
+const roomy = Layout { ending: 38, timeline: 57, margin: 1 }
+const narrow = Layout { ending: 37, timeline: 48, margin: 0 }
+
+const least_cells = 12
+
+fn Layout.cells(self, columns: Int) -> Int { columns - @timeline - @margin }
+
+fn story_line(number: Int, story: Story, replay: Replay, columns: Int) {
   root = story.fire.root
   sighting = if story.first_seen is some(first) {
     "visible {time_text(first)}"
@@ -76,27 +83,37 @@ fn story_line(number: Int, story: Story, at: Int, columns: Int) {
     "never visible"
   }
 
-  ending = if story.rescue is some(trip) {
-    "{trip.scout.title} got it {time_text(trip.arrives())}"
+  (full, brief, time) = if story.rescue is some(trip) {
+    ("{trip.scout.title} got it", "{trip.scout.title}", trip.arrives())
   } else {
-    "ran at {time_text(story.fire.runs_at)}"
+    ("ran at", "ran", story.fire.runs_at)
+  }
+
+  (layout, ending) = if roomy.cells(columns) >= least_cells {
+    (roomy, full)
+  } else {
+    (narrow, brief)
   }
 
   place = "{panels.degrees(root.bearing)} {root.ridge().title}"
+  current = replay.state_of(story)
   ui.canvas(height: :fixed(1), (edit frame) => {
-    frame.put(1, 0, "{number}", Style {
-      color: state_color(story.state(at)).color(),
-      reverse: true,
-    })
-
+    frame.put(1, 0, "{number}", Style { color: state_color(current).color(), reverse: true })
     frame.put(3, 0, "{place.pad_end(19)} {sighting}", panels.plain)
-    frame.put(38, 0, ending, if story.rescue is none { panels.bad } else { panels.good })
+    frame.put(
+      layout.ending,
+      0,
+      "{ending} {time_text(time)}",
+      if story.rescue is none { panels.bad } else { panels.good },
+    )
 
-    width = columns - words_width - 1
+    // A cell gives the state at the end of its stretch of time, unless the cursor is on it.
+    width = layout.cells(columns)
     for step in 0..width {
-      state = story.state((step + 1) * noon / width)
-      style = Style { color: state_color(state).color(), reverse: step == at * width / (noon + 1) }
-      frame.put(words_width + step, 0, state_glyph(state), style)
+      is_cursor = step == replay.at * width / (noon + 1)
+      state = if is_cursor { current } else { story.state((step + 1) * noon / width) }
+      style = Style { color: state_color(state).color(), reverse: is_cursor }
+      frame.put(layout.timeline + step, 0, state_glyph(state), style)
     }
   })
 }

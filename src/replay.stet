@@ -1,5 +1,5 @@
 // What really happened that morning, as it's pieced together days later.
-import ./clock { Tick, noon }
+import ./clock { Tick, noon, ticks_per_minute }
 import ./crew { Trip }
 import ./fires { Fire }
 import ./morning { Morning }
@@ -73,4 +73,17 @@ pub fn Story.state(self, at: Int) -> State {
   if @rescue is some(trip) and at >= trip.arrives() { return :out }
   if @rescue is none and at >= @fire.runs_at { return :running }
   if @first_seen is some(first) and at >= first { :showing } else { :hidden }
+}
+
+// How things stand with a tree at the replay's time. The player compares that time with the tree's
+// in whole minutes, so this counts all of the minute that the clock shows.
+pub fn Replay.state_of(self, story: Story) -> State {
+  spec minute = @at / 2
+  claim (result is :out) == (story.rescue is some(trip) and trip.arrives() / 2 <= minute)
+  claim (result is :running) == (story.rescue is none and story.fire.runs_at / 2 <= minute)
+  claim if result is :hidden | :showing {
+    (result is :showing) == (story.first_seen is some(first) and first / 2 <= minute)
+  }
+
+  story.state((@at / ticks_per_minute + 1) * ticks_per_minute - 1)
 }

@@ -42,10 +42,11 @@ test "each tree's number is painted where it stands, and its line tells its stor
       "never visible"
     }
 
+    (got_it, ran) = if window is :smallest { ("Bo", "ran") } else { ("Bo got it", "ran at") }
     ending = if story.rescue is some(trip) {
-      "Bo got it {time_text(trip.arrives())}"
+      "{got_it} {time_text(trip.arrives())}"
     } else {
-      "ran at {time_text(story.fire.runs_at)}"
+      "{ran} {time_text(story.fire.runs_at)}"
     }
 
     words = screen.below[2 + index].words().list().join(" ")
@@ -283,4 +284,18 @@ test "at any width and time, each cursor agrees with the clock and with the time
         .is_sorted()
     }
   }
+}
+
+test "the longest words and a timeline of 12 cells fit on a line of any width" {
+  columns = each(60..=80)
+  var player = at_dawn(123456, (columns, 16))
+  _ = player.press("\t3")
+  _ = player.skip(noon)
+  tree =
+    player.replay().stories.find_where(story => story.rescue is not none) else panic("Cruz got one")
+  first = player.replay().stories[tree].first_seen
+  sighting = if first is some(at) { "visible {time_text(at)}" } else { "never visible" }
+  ending = if columns < 70 { "Cruz 06:40" } else { "Cruz got it 06:40" }
+  expect story_lines(edit player)[tree].contains(" 277° Tamarack Ridge {sighting} {ending} ")
+  expect timelines(edit player)[tree].cells.size >= 12
 }
