@@ -85,10 +85,15 @@ Remote is Stdout {
   forward write, flush
 }
 
-// Plays for this long, and returns each write that reached the terminal.
-fn play_remotely(time: Duration, take stalls: Map<Int, Duration>) -> List<List<u8>> {
+// Leaves the help with these keys, plays for this long, and returns each write that reached the
+// terminal.
+fn play_remotely(
+  time: Duration,
+  take stalls: Map<Int, Duration>,
+  keys: Str = "",
+) -> List<List<u8>> {
   Env.arguments = ["--seed", "1"]
-  Stdin.after(1s, "\r")
+  Stdin.after(1s, "\r{keys}")
   Stdin.after(time, "q")
   with Wire = Link { stalls }, Stdout = Remote {} {
     expect main() == 0
@@ -109,6 +114,20 @@ test "no strike is lost while the terminal takes no output for ten seconds" {
   expect shown.first_items(3) == [1, 2, 3]
 }
 
+test "nor is one lost when the storm is hurried" {
+  run_as_written()
+  var shown = List<Int>()
+  for frame in frames_of(play_remotely(30s, Map.of_pairs([(5, 10s)]), "f")) {
+    if not frame.text().contains("Night 1") { continue }
+    screen = Screen.of(frame)
+    if screen.find("┃✶").is_empty() { continue }
+    expect screen.heading.contains("FAST")
+    shown.push_unique(screen.marks().size)
+  }
+
+  expect shown == List.filled_by(13, index => index + 1)
+}
+
 // These lie on both sides of a beat, and of the half second for which term_ui waits by itself.
 const delays = [0s, 0s, 40ms, 100ms, 450ms, 550ms, 1200ms]
 
@@ -118,8 +137,9 @@ test "however the terminal stalls, it's shown every frame that a quick one is" {
   (Terminal.columns, Terminal.rows) = Window.smallest.size
 
   // That's the whole night and the start of the morning. The last write puts the terminal back.
-  Stdin.after(42s, "n")
-  quick = play_remotely(57s, Map())
+  pace = each("", "f")
+  Stdin.after(42s, "n{pace}")
+  quick = play_remotely(57s, Map(), pace)
   frames = frames_of(quick[..quick.size - 1])
   expect frames.size > 380 and frames.count(frame => frame.text().contains("Morning 1")) > 30
 
@@ -132,8 +152,8 @@ test "however the terminal stalls, it's shown every frame that a quick one is" {
     if write <= last_of_storm { dawn += delay }
   }
 
-  Stdin.after(dawn, "n")
-  slow = frames_of(play_remotely(time, stalls)).map(frame => frame.runs())
+  Stdin.after(dawn, "n{pace}")
+  slow = frames_of(play_remotely(time, stalls, pace)).map(frame => frame.runs())
   expect frames.map(frame => frame.runs()).common_prefix(slow).size == frames.size
 }
 

@@ -23,6 +23,9 @@ pub fn show(edit game: Game) {
   // No morning begins unless the player has asked for it.
   claim before Morning.new(_, _, _, _, _) { ui.is_pressed(key: :char('n')) returned true }
 
+  // Time never moves while the terminal has a frame yet to take, at any pace.
+  claim before Game.advance(_) { last Backlog.is_empty() returned true }
+
   // Time stands still while there's no room for the picture, so that no strike goes unseen.
   ui.with_size((columns, rows) => {
     if columns >= least_columns and rows >= least_rows {
