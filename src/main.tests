@@ -91,8 +91,9 @@ fn play_remotely(
   time: Duration,
   take stalls: Map<Int, Duration>,
   keys: Str = "",
+  seed: Int = 1,
 ) -> List<List<u8>> {
-  Env.arguments = ["--seed", "1"]
+  Env.arguments = ["--seed", "{seed}"]
   Stdin.after(1s, "\r{keys}")
   Stdin.after(time, "q")
   with Wire = Link { stalls }, Stdout = Remote {} {
@@ -167,11 +168,13 @@ fn write_of_offer(writes: [List<u8>]) -> Int {
 // its length is up to the player.
 fn frames_of(writes: [List<u8>]) -> List<tui.Frame> {
   var pane = tui.Pane.new(Terminal.columns, Terminal.rows, 0), frames = List<tui.Frame>()
+  var was_waiting = false
   for bytes in writes {
-    was_waiting = pane.frame(0).text().contains(offer)
     _ = pane.push(bytes)
     frame = pane.frame(0)
-    if not (was_waiting and frame.text().contains(offer)) { frames.push(frame) }
+    is_waiting = frame.text().contains(offer)
+    if not (was_waiting and is_waiting) { frames.push(frame) }
+    was_waiting = is_waiting
   }
 
   frames
@@ -189,4 +192,38 @@ test "an n that's typed while the terminal hangs counts only if the storm had pa
   writes = play_remotely(48s, Map.of_pairs([(write, 10s)]))
   last = frames_of(writes[..writes.size - 1]).last() else panic("nothing was drawn")
   expect last.text().contains(heading)
+}
+
+// Starts the whole program with these variables, hurries it to a minute of the first morning, and
+// returns the first screen of that minute.
+fn morning_at(seed: Int, time: Str, variables: [(Str, Str)]) -> Screen {
+  for (name, value) in variables { Env.vars[name] = value }
+  Stdin.after(25s, "nf")
+  frame = frames_of(play_remotely(45s, Map(), "f", seed)).first_where(frame => {
+    heading = frame.text().cut('\n').0
+    heading.contains("Morning 1") and heading.contains(time)
+  }) else panic("the morning didn't show {time}")
+
+  Screen.of(frame)
+}
+
+test "a first puff that only just clears a crest is a character on any terminal without true color" {
+  run_as_written()
+  set_time_limit(120s)
+  variables: List<(Str, Str)> = each(
+    [("NO_COLOR", "1")],
+    [("NO_COLOR", "1"), ("TERM", "xterm-256color"), ("COLORTERM", "truecolor")],
+    [("TERM", "xterm")],
+    [("TERM", "xterm-256color")],
+  )
+
+  // That's column 17 of line 8, counting from 1 and with the heading.
+  expect morning_at(33, "10:12", variables).picture[6][16].glyph == '·'
+}
+
+test "with true color, that puff is left as a tint on the crest's own cell" {
+  run_as_written()
+  set_time_limit(120s)
+  screen = morning_at(33, "10:12", [("TERM", "xterm-256color"), ("COLORTERM", "truecolor")])
+  expect screen.picture[6][16].glyph != '·' and screen.find("▁▂▃▄▅▆▇").has((16, 7))
 }
