@@ -1,14 +1,7 @@
 # Notes
 
 ## Open questions about the spec
-- It says that smoke "may stay hidden behind a ridge". That's taken at its word: now and then a fire
-  never shows in time, and only the strike hints at it. That's about 3 fires in 100, such as the
-  third tree of `--seed 33`. Should every fire be catchable by sight?
-- It asks for colored characters, but the game also runs under NO_COLOR. A blaze then looks like any
-  wisp, the replay doesn't pick out smoke from mist, and only its length marks a lingering bolt.
-  Should those have characters of their own?
-- It gives no score and no ending. A round counts the fires that were caught, and rounds go on until
-  the player quits. Nothing is saved.
+None.
 
 ## Rules that must always hold
 1. Every fire begins at a strike that I was shown.
