@@ -11,8 +11,8 @@ None.
 5. Smoke keeps returning to one root. Mist rises from hollows, and is gone soon after the sun
    reaches them.
 6. A scout who reaches a smoldering tree in time puts it out.
-7. The replay shows me every smoldering tree, and the first moment when any of its smoke was in sight.
-   Its cursor agrees with the times that it lists.
+7. The replay shows me every smoldering tree, and the first moment when any of its smoke was in
+   sight. Its cursor agrees with the times that it lists.
 8. Mist and smoke look alike. Until a fire runs or a scout reports, only how a wisp behaves tells me
    which it is.
 9. The morning never begins until I ask for it, and I can't ask until every strike has been shown.
