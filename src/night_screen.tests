@@ -230,3 +230,11 @@ test "the morning is offered a second and a half after the last bolt, and no ear
   expect player.press("?n?").contains("Night 1") and player.wait().contains("Night 1")
   expect player.press("n").contains("Morning 1")
 }
+
+test "the help can be closed again in the middle of a bolt, in the smallest window" {
+  var player = Player.new(0, Window.smallest.size)
+  while player.logged() < 13 { player.game.advance() }
+  before = player.screen()
+  expect player.press("?").contains("LIGHTNING")
+  expect player.press("?").contains("Night 1") and player.screen() == before
+}
