@@ -238,3 +238,33 @@ test "the help can be closed again in the middle of a bolt, in the smallest wind
   expect player.press("?").contains("LIGHTNING")
   expect player.press("?").contains("Night 1") and player.screen() == before
 }
+
+// The help's picture is lowest in the lowest windows, so these stay near the limit on both sides.
+type Rows = Int where 14 <= it <= 20
+
+test "every bolt comes back as it was, after the help or a window of another height" (
+  seed: u32,
+  away: Rows,
+) {
+  var player = Player.new(seed)
+  while player.is_storming() {
+    if player.flash()?.age == 0 {
+      for rows in 16..=18 {
+        player.session.resize((60, rows))
+        before = player.screen()
+        for (key, height) in [("?", rows), ("?", away), ("", away)] {
+          _ = player.press(key)
+          for next in [height, rows] {
+            player.session.resize((60, next))
+            _ = player.look()
+          }
+
+          _ = player.press(key)
+          expect player.screen() == before
+        }
+      }
+    }
+
+    player.game.advance()
+  }
+}
