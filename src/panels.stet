@@ -35,11 +35,16 @@ pub fn weather(morning: Morning) -> Text {
   "wind {(if arrows.is_empty() { "calm" } else { arrows }).pad_end(4)}   {time_text(morning.now)}"
 }
 
+// A lower picture may miss a ridge altogether. The smallest window leaves at least five rows.
+const least_picture_rows = 3
+
 // Draws a picture that fills the spare rows, and under it the bearings, with a mark for each
 // strike.
 pub fn panorama(strikes: [Strike], flagged: Set<Spot>, paint: fn(edit Picture)) {
   ui.canvas((edit frame) => {
-    rows = Size.of(frame.rows - 2) else return
+    // term_ui first tries this at the size of the last screen's canvas, and then lays it out anew.
+    if frame.rows - 2 < least_picture_rows { return }
+    rows = frame.rows - 2
     var picture = Picture.new(frame.columns, rows, Palette.is_coarse())
     paint(edit picture)
     picture.draw(edit frame)
