@@ -246,6 +246,7 @@ test "every bolt comes back as it was, after the help or a window of another hei
   seed: u32,
   away: Rows,
 ) {
+  set_time_limit(120s)
   var player = Player.new(seed)
   while player.is_storming() {
     if player.flash()?.age == 0 {

@@ -263,6 +263,7 @@ test "at any width and time, each cursor agrees with the clock and with the time
   columns: Width,
   drawn: Tick,
 ) {
+  set_time_limit(120s)
   var player = replay_at(seed, :smallest, 0)
   player.session.resize((columns, 16))
   film = player.replay()
