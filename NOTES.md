@@ -16,19 +16,23 @@ None.
 8. Mist and smoke look alike. Until a fire runs or a scout reports, only how a wisp behaves tells me
    which it is.
 9. The morning never begins until I ask for it, and I can't ask until every strike has been shown.
+10. Until the replay, the logbook tells me only what I wrote, saw or was told by a scout. It never
+    gives away a ridge or a fire.
+11. Writing in the book or reading it never sends a scout, or changes the storm or the fires.
+12. The replay's corrections are true.
 
 ## Other rules
 - A storm has 13 strikes and leaves 2 or 3 fires in the first round, rising to 16 strikes and 4 or 5
   fires from the fourth. The player isn't told how many fires there are until the replay.
 - Each round has new ridges. A seed gives the same rounds however they're played, and however long
   the night waits.
-- Time stands still while the help is open or the window is too small, and the storm can be hurried
-  but not skipped. Time also waits for the terminal to take each frame. Frames that a connection
-  has already buffered may still arrive in a rush.
+- Time stands still while the help or the book is open or the window is too small, and the storm can
+  be hurried but not skipped. Time also waits for the terminal to take each frame. Frames that a
+  connection has already buffered may still arrive in a rush.
 - The morning is offered 15 beats after the last bolt has gone, which is 1.5 seconds at the usual
-  pace. An `n` before then, or with the help open, does nothing and isn't remembered. A key counts
-  from when it reaches the game, so an `n` does count if it's typed while the offer is on its way to
-  a slow terminal. The rain goes on while the night waits.
+  pace. An `n` before then, or with the help or the book open, does nothing and isn't remembered. A
+  key counts from when it reaches the game, so an `n` does count if it's typed while the offer is on
+  its way to a slow terminal. The rain goes on while the night waits.
 - Every column between the sight's brackets is searched. The search may also reach under a bracket.
 - Scouts can be sent while the game is paused. They can't be called back or sent on elsewhere.
 - The times at which a scout is due and back are rounded up to the minute, so they're never late.
@@ -46,3 +50,24 @@ None.
   replay's time. That goes by whole minutes, as the listed times do, so it may turn half a minute
   before the picture does. Any other cell gives the state at the end of its stretch of time.
 - Pause and fast time end when the night, the morning or the replay does. Seeking pauses the replay.
+- Each night starts an empty book. It can be written in while the game is paused, but not while it's
+  open or in the replay. Its letters and counts stay on the scale through the replay.
+- Pencilling another ridge replaces a strike's ridge, and the same one rubs it out. A second `w` for
+  a strike in the same minute of the clock takes the note back.
+- The strike in the sight is the nearest by bearing within three degrees, and the lower on a tie. If
+  there's none, `p` and `w` write nothing, and the sight's line says so until I aim or try to send.
+  A `p` or a `w` takes the place of "Ada isn't back until" on that line.
+- Bearings are half a degree apart, and are shown rounded down. "Within three degrees", "within ten"
+  and "nearest" go by the true bearings, as a scout's search does.
+- In the book, only scrolling, the help and quitting work. It opens at its top, also on coming back
+  from the help. `b` does nothing while the help is open.
+- The book lists the strikes shown so far by rising bearing, and every trip in the order sent. A
+  trip has its due time until the scout arrives, and then their report.
+- The replay's book is the same wherever the replay is wound to. Its total counts only pencilled
+  strikes, and is left out if there are none.
+- In the replay, a trip gets the first of these that fits: still walking at noon (it arrives after
+  12:00), put out, too late, already out, wrong ridge (a tree within three degrees), wide (a tree on
+  that ridge within ten degrees), no fire near. It names every tree that it put out, or else the
+  nearest that fits, with the lowest number on a tie.
+- The night, the morning and the replay offer `b` at any width. At 60 by 16 the book's lines wrap
+  and the sight's line shortens, and nothing is cut off or out of reach.
