@@ -2,7 +2,8 @@
 import random { Rng }
 import ./clock { noon }
 import ./crew { Scout, Target, Trip }
-import ./land { Land, Ridge, Spot, bearing_count }
+import ./land { Land, Ridge, bearing_count }
+import ./logbook { Logbook }
 import ./morning { Morning }
 import ./replay { Replay }
 import ./storm { Storm, StrikeCount }
@@ -20,8 +21,8 @@ pub type Game {
   pub readonly sight: Target = Target { bearing: 120, ridge: :tamarack },
   // The scout whom the player has just tried to send, and who is still out.
   pub readonly refused: Scout? = none,
-  // The strikes of this round that the player wanted to remember.
-  pub readonly flagged: Set<Spot> = Set(),
+  // What the player has written about this round's strikes.
+  pub readonly book: Logbook = Logbook.new(),
   pub is_reading_help: Bool = true,
   pub is_paused: Bool = false,
   pub is_fast: Bool = false,
@@ -31,7 +32,7 @@ pub type Game {
     if @round == old @round {
       follows(@phase, old @phase)
     } else {
-      old @phase is :replay(_) and is_dusk(@phase)
+      old @phase is :replay(_) and is_dusk(@phase) and @book.is_blank()
     }
   }
 
@@ -70,7 +71,7 @@ table weather(round: Int) -> Weather {
 }
 
 pub fn Game.new(seed: u32) -> Game {
-  claim is_dusk(result.phase)
+  claim is_dusk(result.phase) and result.book.is_blank()
 
   var rng = random.new(seed)
   phase = nightfall(edit rng, 1)
@@ -119,7 +120,7 @@ pub fn Game.begin_morning(edit self) {
     @phase is :morning(morning)
       and morning.now == 0
       and morning.crew.trips.is_empty()
-      and @flagged == old @flagged
+      and @book == old @book
       and not (@is_paused or @is_fast)
   } else {
     identical(self, old self)
@@ -135,7 +136,7 @@ pub fn Game.begin_morning(edit self) {
 pub fn Game.next_round(edit self) {
   if @phase is not :replay(_) { return }
   @round += 1
-  @flagged = Set()
+  @book = Logbook.new()
   @begin(nightfall(edit @rng, @round))
 }
 
@@ -150,8 +151,7 @@ fn Game.begin(edit self, take phase: Phase) {
 // Flags the latest strike, or takes its flag off.
 pub fn Game.flag_strike(edit self) {
   :night(_, storm) = @phase else return
-  spot = storm.log.last()?.spot else return
-  if @flagged.has(spot) { _ = @flagged.swap_remove(spot) } else { @flagged.add(spot) }
+  if storm.log.last() is some(strike) { @book.flag(strike.spot.bearing) }
 }
 
 // Moves the sight, which stops at the edges of the view.

@@ -3,7 +3,8 @@ import extra/term_ui as ui
 import extra/tui { Style }
 import ./clock { noon, time_text }
 import ./daylight
-import ./land { Spot, slope_to }
+import ./land { slope_to }
+import ./logbook { Logbook }
 import ./panels
 import ./picture { Cell, Picture, Rgb, rgb }
 import ./replay { Replay, State, Story }
@@ -23,8 +24,8 @@ table state_glyph(state: State) -> Str {
   :running => "▲"
 }
 
-pub fn show(replay: Replay, flagged: Set<Spot>, footnote: Str) {
-  panels.panorama(replay.morning.strikes, flagged, (edit picture) => paint(edit picture, replay))
+pub fn show(replay: Replay, book: Logbook, footnote: Str) {
+  panels.panorama(replay.morning.strikes, book, (edit picture) => paint(edit picture, replay))
   ui.with_size(height: :fit, (columns, _) => {
     // The footnote has a line of its own if it doesn't fit beside the legend.
     is_beside = State.all.sum(state => legend_entry(state).char_count()) + footnote.size < columns

@@ -3,7 +3,8 @@ import extra/term_ui as ui
 import extra/tui { Style }
 import ./clock { due_text, ticks_per_minute, time_text }
 import ./crew { Scout, Target, Trip, walk_time }
-import ./land { Bearing, Spot, bearing_count }
+import ./land { Bearing, bearing_count }
+import ./logbook { Logbook }
 import ./morning { Morning }
 import ./palette { Palette }
 import ./picture { Picture }
@@ -40,7 +41,7 @@ const least_picture_rows = 3
 
 // Draws a picture that fills the spare rows, and under it the bearings, with a mark for each
 // strike.
-pub fn panorama(strikes: [Strike], flagged: Set<Spot>, paint: fn(edit Picture)) {
+pub fn panorama(strikes: [Strike], book: Logbook, paint: fn(edit Picture)) {
   ui.canvas((edit frame) => {
     // term_ui first tries this at the size of the last screen's canvas, and then lays it out anew.
     if frame.rows - 2 < least_picture_rows { return }
@@ -57,7 +58,12 @@ pub fn panorama(strikes: [Strike], flagged: Set<Spot>, paint: fn(edit Picture)) 
     }
 
     for strike in strikes {
-      (mark, style) = if flagged.has(strike.spot) { ("!", bad) } else { ("↑", amber) }
+      (mark, style) = if book.entry(strike.spot.bearing).is_flagged {
+        ("!", bad)
+      } else {
+        ("↑", amber)
+      }
+
       frame.put(picture.column_of(F64(strike.spot.bearing)), rows, mark, style)
     }
   })

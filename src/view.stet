@@ -89,7 +89,7 @@ fn night_screen(game: Game, land: Land, storm: Storm) {
   heading(game, "Night {game.round}", storm.log.size.with_noun("strike", "strikes"))
   panels.panorama(
     storm.log,
-    game.flagged,
+    game.book,
     (edit picture) => lightning.paint(edit picture, land, storm),
   )
   ui.column(height: :fixed(text_rows), () => {
@@ -108,7 +108,7 @@ fn night_screen(game: Game, land: Land, storm: Storm) {
 
 fn morning_screen(game: Game, morning: Morning) {
   heading(game, "Morning {game.round}", panels.weather(morning))
-  panels.panorama(morning.strikes, game.flagged, (edit picture) => {
+  panels.panorama(morning.strikes, game.book, (edit picture) => {
     daylight.paint(edit picture, morning)
     sights.paint_sight(edit picture, morning.land, game.sight)
     sights.paint_scouts(edit picture, morning, morning.now)
@@ -133,7 +133,7 @@ fn morning_screen(game: Game, morning: Morning) {
 fn replay_screen(game: Game, replay: Replay) {
   caught = "{replay.caught()} of {replay.stories.size} caught"
   heading(game, "Three days later: {caught}", "replay {time_text(replay.at)}")
-  hindsight.show(replay, game.flagged, "season: {game.caught} of {game.fires}   seed {game.seed}")
+  hindsight.show(replay, game.book, "season: {game.caught} of {game.fires}   seed {game.seed}")
   panels.key_line([
     ("←→", "seek"),
     ("tab", "sightings"),

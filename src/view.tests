@@ -1,4 +1,5 @@
 import ./players { Player, at_dawn, back_tab, down, left, right, up }
+import ./logbook
 
 test "the screen shows trees and the keys" {
   var player = Player.new(1)
@@ -164,10 +165,12 @@ test "a flag stays on its strike through the morning, and is gone the next night
   _ = player.press("\r")
   player.sleep_until_morning()
   expect player.look().count("!") == 1
-  expect player.game.flagged.keys() == [player.morning().strikes[1].spot]
+  strikes = player.morning().strikes
+  expect strikes.filter(strike => player.game.book.entry(strike.spot.bearing).is_flagged)
+    == [strikes[1]]
   _ = player.skip(clock.noon)
   _ = player.press("n")
-  expect player.game.flagged.is_empty()
+  expect player.game.book == logbook.Logbook.new()
 }
 
 type Move = key(u8) | idle(u8) | resize(u8, u8)

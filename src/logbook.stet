@@ -1,0 +1,35 @@
+// What the lookout has written about one night's strikes. It knows a strike only by its bearing, so
+// it can't give away a ridge or a fire.
+import ./land { Bearing }
+
+// All that's written against one strike.
+pub data Entry { is_flagged: Bool = false }
+
+pub type Logbook { entries: Map<Bearing, Entry> = Map() }
+
+pub fn Logbook.new() -> Logbook {
+  claim result.is_blank()
+
+  Logbook {}
+}
+
+pub spec fn Logbook.is_blank(self) -> Bool {
+  every strike: Bearing { @entry(strike) == Entry {} }
+}
+
+pub fn Logbook.entry(self, strike: Bearing) -> Entry { @entries.get(strike) else Entry {} }
+
+// Whether this book differs from `earlier` only in having this entry for this strike.
+pub spec fn Logbook.rewrites(self, earlier: Logbook, strike: Bearing, entry: Entry) -> Bool {
+  @entry(strike) == entry
+    and every other: Bearing { other == strike or @entry(other) == earlier.entry(other) }
+}
+
+// Flags a strike, or takes its flag off.
+pub fn Logbook.flag(edit self, strike: Bearing) {
+  spec was = (old self).entry(strike)
+  claim @rewrites(old self, strike, Entry { ..was, is_flagged: not was.is_flagged })
+
+  edit entry = @entries.get_or_insert(strike, Entry {})
+  entry.is_flagged = not entry.is_flagged
+}
