@@ -2,7 +2,7 @@
 import random { Rng }
 import ./clock { noon }
 import ./crew { Scout, Target, Trip }
-import ./land { Land, Ridge, bearing_count }
+import ./land { Bearing, Land, Ridge, bearing_count }
 import ./logbook { Logbook }
 import ./morning { Morning }
 import ./replay { Replay }
@@ -148,10 +148,28 @@ fn Game.begin(edit self, take phase: Phase) {
   @is_fast = false
 }
 
+// Writing sends no scout, and leaves the storm, the fires and the rounds to come as they were.
+spec fn Game.has_only_written(self, earlier: Game) -> Bool {
+  identical(self, Game { ..earlier, book: @book })
+}
+
+// The strike that's written against at night.
+fn Game.last_strike(self) -> Bearing? {
+  :night(_, storm) = @phase else return none
+  storm.log.last()?.spot.bearing
+}
+
 // Flags the latest strike, or takes its flag off.
 pub fn Game.flag_strike(edit self) {
-  :night(_, storm) = @phase else return
-  if storm.log.last() is some(strike) { @book.flag(strike.spot.bearing) }
+  claim @has_only_written(old self)
+
+  if @last_strike() is some(strike) { @book.flag(strike) }
+}
+
+pub fn Game.pencil_last_strike(edit self, ridge: Ridge) {
+  claim @has_only_written(old self)
+
+  if @last_strike() is some(strike) { @book.pencil(strike, ridge) }
 }
 
 // Moves the sight, which stops at the edges of the view.

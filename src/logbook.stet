@@ -1,9 +1,9 @@
 // What the lookout has written about one night's strikes. It knows a strike only by its bearing, so
 // it can't give away a ridge or a fire.
-import ./land { Bearing }
+import ./land { Bearing, Ridge }
 
 // All that's written against one strike.
-pub data Entry { is_flagged: Bool = false }
+pub data Entry { is_flagged: Bool = false, ridge: Ridge? = none }
 
 pub type Logbook { entries: Map<Bearing, Entry> = Map() }
 
@@ -32,4 +32,17 @@ pub fn Logbook.flag(edit self, strike: Bearing) {
 
   edit entry = @entries.get_or_insert(strike, Entry {})
   entry.is_flagged = not entry.is_flagged
+}
+
+// Another ridge replaces the one that's pencilled, and the same one rubs it out.
+pub fn Logbook.pencil(edit self, strike: Bearing, ridge: Ridge) {
+  spec was = (old self).entry(strike)
+  claim if was.ridge == ridge {
+    @rewrites(old self, strike, Entry { ..was, ridge: none })
+  } else {
+    @rewrites(old self, strike, Entry { ..was, ridge })
+  }
+
+  edit entry = @entries.get_or_insert(strike, Entry {})
+  entry.ridge = if entry.ridge == ridge { none } else { ridge }
 }

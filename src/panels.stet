@@ -4,7 +4,7 @@ import extra/tui { Style }
 import ./clock { due_text, ticks_per_minute, time_text }
 import ./crew { Scout, Target, Trip, walk_time }
 import ./land { Bearing, bearing_count }
-import ./logbook { Logbook }
+import ./logbook { Entry, Logbook }
 import ./morning { Morning }
 import ./palette { Palette }
 import ./picture { Picture }
@@ -58,15 +58,18 @@ pub fn panorama(strikes: [Strike], book: Logbook, paint: fn(edit Picture)) {
     }
 
     for strike in strikes {
-      (mark, style) = if book.entry(strike.spot.bearing).is_flagged {
-        ("!", bad)
-      } else {
-        ("↑", amber)
-      }
-
-      frame.put(picture.column_of(F64(strike.spot.bearing)), rows, mark, style)
+      entry = book.entry(strike.spot.bearing)
+      style = if entry.is_flagged { bad } else { amber }
+      frame.put(picture.column_of(F64(strike.spot.bearing)), rows, mark(entry), style)
     }
   })
+}
+
+// A pencilled strike is marked with its ridge's initial, which is a capital if it's flagged.
+fn mark(entry: Entry) -> Text {
+  ridge = entry.ridge else return if entry.is_flagged { "!" } else { "↑" }
+  initial = ridge.title.first_bytes(1)
+  if entry.is_flagged { initial } else { initial.lower_ascii() }
 }
 
 pub fn sight_line(morning: Morning, sight: Target, refused: Scout?) {

@@ -76,3 +76,35 @@ pub fn Player.replay(self) -> Replay {
   :replay(film) = @game.phase else panic("it isn't the replay")
   film
 }
+
+pub fn Player.wait_for_bolt(edit self, number: Int) {
+  while @logged() < number { @game.advance() }
+}
+
+// The mark of the strike that the screen gives these degrees.
+pub fn Player.mark(edit self, degrees: Int) -> Text {
+  strikes = match @game.phase {
+    :night(_, storm) => storm.log
+    :morning(day) => day.strikes
+    :replay(film) => film.morning.strikes
+  }
+
+  strike = strikes.first_where(one => 210 + one.spot.bearing / 2 == degrees)
+    else panic("nothing was struck at {degrees}°")
+  bearing = strike.spot.bearing
+  @screen().mark_at(bearing)
+}
+
+// Round 1 of seed 9, paused at dawn. It has 307° pencilled as Cedar, 264° as Granite and flagged,
+// and 277° and 246° as Far Divide.
+pub fn after_pencilled_night() -> Player {
+  var player = Player.new(9)
+  for (bolt, keys) in [(0, "1"), (1, "1"), (2, "23\r"), (3, "33"), (11, "4"), (12, "4")] {
+    player.wait_for_bolt(bolt)
+    _ = player.press(keys)
+  }
+
+  while player.is_storming() { player.game.advance() }
+  _ = player.press("n ")
+  player
+}

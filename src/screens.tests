@@ -37,7 +37,13 @@ pub fn columns_with(line: Str, glyphs: Str) -> List<Int> {
     .filter(column => glyphs.char_list().has(chars[column]))
 }
 
-pub fn Screen.marks(self) -> List<Int> { columns_with(@scale, "↑!") }
+pub fn Screen.marks(self) -> List<Int> { columns_with(@scale, "↑!ctgfCTGF") }
+
+// What stands on the scale at this bearing and just right of it, such as "G" or "↑2".
+pub fn Screen.mark_at(self, bearing: Int) -> Text {
+  cells = @scale.char_list()[@column(bearing)..].first_items(2)
+  cells.filter(cell => cell is not '─' | '┬').map(cell => "{cell}").join("")
+}
 
 // The column and row of each cell of the picture that holds one of these characters, from the top.
 pub fn Screen.find(self, glyphs: Str) -> List<(Int, Int)> {

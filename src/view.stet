@@ -7,7 +7,7 @@ import ./crew { Scout }
 import ./daylight
 import ./game { Game }
 import ./hindsight
-import ./land { Land }
+import ./land { Land, Ridge }
 import ./lightning
 import ./morning { Morning }
 import ./panels
@@ -94,6 +94,7 @@ fn night_screen(game: Game, land: Land, storm: Storm) {
   )
   ui.column(height: :fixed(text_rows), () => {
     ui.label(" The log keeps each bolt's bearing. Remember its ridge.")
+    ui.label(" Pencil it: 1 Cedar, 2 Tamarack, 3 Granite, 4 Far Divide.")
     ui.label(" One that lingers orange is likelier to start a fire.")
     if storm.is_over() {
       ui.label(" The storm has passed. Press n for the morning.", style: panels.amber)
@@ -145,8 +146,14 @@ fn replay_screen(game: Game, replay: Replay) {
 
 fn night_keys(edit game: Game) {
   if ui.is_pressed(:enter) { game.flag_strike() }
+  for ridge in Ridge.all {
+    if ui.is_pressed(:char(number_key(Int(ridge)))) { game.pencil_last_strike(ridge) }
+  }
+
   if ui.is_pressed(:char('n')) { game.begin_morning() }
 }
+
+fn number_key(index: Int) -> Char { Char(u8('1' + index)) }
 
 // One column of an 80-column window.
 const sight_step = 3
@@ -160,7 +167,7 @@ fn morning_keys(edit game: Game) {
   if ui.is_pressed(:tab, mods: :shift) { game.aim_at_mark(is_rightward: false) }
   if ui.is_pressed(:enter) { game.send_anyone() }
   for scout in Scout.all {
-    if ui.is_pressed(:char(Char(u8('1' + Int(scout))))) { game.send(scout) }
+    if ui.is_pressed(:char(number_key(Int(scout)))) { game.send(scout) }
   }
 }
 
