@@ -6,9 +6,12 @@ import ./land { Bearing, Land, Ridge, bearing_count }
 import ./logbook { Logbook }
 import ./morning { Morning }
 import ./replay { Replay }
-import ./storm { Storm, StrikeCount }
+import ./storm { Storm, StrikeCount, bearings }
 
 pub type Phase = night(Land, Storm) | morning(Morning) | replay(Replay)
+
+// Why a key did nothing.
+pub type Refusal = still_out(Scout) | no_strike
 
 pub type Game {
   pub readonly seed: u32,
@@ -19,8 +22,8 @@ pub type Game {
   pub readonly fires: Int = 0,
   pub readonly caught: Int = 0,
   pub readonly sight: Target = Target { bearing: 120, ridge: :tamarack },
-  // The scout whom the player has just tried to send, and who is still out.
-  pub readonly refused: Scout? = none,
+  // What came of the player's last try to send or write, until they aim again.
+  pub readonly refused: Refusal? = none,
   // What the player has written about this round's strikes.
   pub readonly book: Logbook = Logbook.new(),
   pub is_reading_help: Bool = true,
@@ -150,7 +153,7 @@ fn Game.begin(edit self, take phase: Phase) {
 
 // Writing sends no scout, and leaves the storm, the fires and the rounds to come as they were.
 spec fn Game.has_only_written(self, earlier: Game) -> Bool {
-  identical(self, Game { ..earlier, book: @book })
+  identical(self, Game { ..earlier, book: @book, refused: @refused })
 }
 
 // The strike that's written against at night.
@@ -172,6 +175,26 @@ pub fn Game.pencil_last_strike(edit self, ridge: Ridge) {
   if @last_strike() is some(strike) { @book.pencil(strike, ridge) }
 }
 
+// The strike that's written against in the morning.
+pub fn Game.strike_in_sight(self) -> Bearing? {
+  :morning(morning) = @phase else return none
+  logbook.strike_in_sight(bearings(morning.strikes), @sight.bearing)
+}
+
+// Pencils the sight's ridge.
+pub fn Game.pencil_strike_in_sight(edit self) {
+  claim @has_only_written(old self)
+
+  if @start_writing() is some(strike) { @book.pencil(strike, @sight.ridge) }
+}
+
+// Returns the strike in the sight, or has the sight's line say that there's none.
+fn Game.start_writing(edit self) -> Bearing? {
+  strike = @strike_in_sight()
+  @refused = if strike is none { :no_strike } else { none }
+  strike
+}
+
 // Moves the sight, which stops at the edges of the view.
 pub fn Game.aim(edit self, rightward: Int, outward: Int) {
   @sight = Target {
@@ -182,13 +205,19 @@ pub fn Game.aim(edit self, rightward: Int, outward: Int) {
   @refused = none
 }
 
-// Swings the sight to the next strike's bearing, going round at the end. The log has no ridges.
+// Swings the sight to the next strike's bearing, going round at the end.
 pub fn Game.aim_at_mark(edit self, is_rightward: Bool) {
+  // It changes ridge only to one that the player pencilled there, whether or not that's right.
+  claim if @phase is :morning(morning) and not morning.strikes.is_empty() {
+    @sight.ridge == (@book.entry(@sight.bearing).ridge else old @sight.ridge)
+  }
+
   :morning(morning) = @phase else return
   direction = if is_rightward { 1 } else { -1 }
   turns = morning.strikes.map(strike => strike.spot.bearing - @sight.bearing)
   if turns.min_by(turn => (turn * direction - 1).floor_mod(bearing_count)) is some(turn) {
     @aim(turn, 0)
+    if @book.entry(@sight.bearing).ridge is some(ridge) { @sight.ridge = ridge }
   }
 }
 
@@ -205,13 +234,13 @@ pub fn Game.send(edit self, scout: Scout) {
     if was.crew.is_back(scout, was.now) {
       @has_sent(scout, was)
     } else {
-      @phase == old @phase and @refused == scout
+      @phase == old @phase and @refused == Refusal.still_out(scout)
     }
   }
 
   if edit @phase is :morning(morning) {
     @refused = none
-    morning.send(scout, @sight) catch _ { @refused = scout }
+    morning.send(scout, @sight) catch _ { @refused = :still_out(scout) }
   }
 }
 

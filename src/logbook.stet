@@ -46,3 +46,26 @@ pub fn Logbook.pencil(edit self, strike: Bearing, ridge: Ridge) {
   edit entry = @entries.get_or_insert(strike, Entry {})
   entry.ridge = if entry.ridge == ridge { none } else { ridge }
 }
+
+// Three degrees.
+const sight_reach = 6
+
+// The strike that's written against while the sight is at this bearing.
+pub fn strike_in_sight(strikes: [Bearing], sight: Bearing) -> Bearing? {
+  claim (result is none) == every strike in strikes { (strike - sight).abs() > 6 }
+
+  // It's the nearest, and the lower on a tie.
+  claim if result is some(found) {
+    spec gap = (found - sight).abs()
+    strikes.has(found) and gap <= 6 and every other in strikes {
+      gap < (other - sight).abs() or (gap == (other - sight).abs() and found <= other)
+    }
+  }
+
+  nearest = try strikes.min_by(strike => ((strike - sight).abs(), strike))
+  if (nearest - sight).abs() <= sight_reach { nearest } else { none }
+}
+
+expect strike_in_sight([], 100) is none
+expect strike_in_sight([106, 94], 100) == 94 and strike_in_sight([105, 94], 100) == 105
+expect strike_in_sight([107, 93], 100) is none

@@ -3,6 +3,7 @@ import extra/term_ui as ui
 import extra/tui { Style }
 import ./clock { due_text, ticks_per_minute, time_text }
 import ./crew { Scout, Target, Trip, walk_time }
+import ./game { Refusal }
 import ./land { Bearing, bearing_count }
 import ./logbook { Entry, Logbook }
 import ./morning { Morning }
@@ -72,8 +73,9 @@ fn mark(entry: Entry) -> Text {
   if entry.is_flagged { initial } else { initial.lower_ascii() }
 }
 
-pub fn sight_line(morning: Morning, sight: Target, refused: Scout?) {
-  if refused is some(scout) and morning.crew.away_on(scout, morning.now) is some(trip) {
+pub fn sight_line(morning: Morning, sight: Target, refused: Refusal?) {
+  if refused is some(:no_strike) { return ui.label(" No strike within 3°.", style: bad) }
+  if refused is some(:still_out(scout)) and morning.crew.away_on(scout, morning.now) is some(trip) {
     return ui.label(" {scout.title} isn't back until {due_text(trip.returns())}.", style: bad)
   }
 

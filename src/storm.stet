@@ -1,6 +1,6 @@
 // The night's storm. It plays one beat at a time, and a strike enters the log as it flashes.
 import random { Rng }
-import ./land { Spot, depth_count, depths_per_ridge }
+import ./land { Bearing, Spot, depth_count, depths_per_ridge }
 
 // A bolt that lingers is likelier to leave a tree smoldering.
 pub data Strike { spot: Spot, lingers: Bool }
@@ -9,6 +9,9 @@ pub data Strike { spot: Spot, lingers: Bool }
 pub fn Strike.length(self) -> Int {
   if @lingers { 14 } else { 6 }
 }
+
+// All that the log tells of these strikes.
+pub fn bearings(strikes: [Strike]) -> List<Bearing> { strikes.map(strike => strike.spot.bearing) }
 
 pub data Flash { strike: Strike, age: Int }
 

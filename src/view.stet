@@ -121,6 +121,7 @@ fn morning_screen(game: Game, morning: Morning) {
   })
 
   panels.key_line([
+    ("p", "pencil"),
     ("arrows", "aim"),
     ("tab", "next strike"),
     ("enter", "send"),
@@ -165,6 +166,7 @@ fn morning_keys(edit game: Game) {
   if ui.is_pressed(:down) or ui.is_pressed(:char('j')) { game.aim(0, -1) }
   if ui.is_pressed(:tab) { game.aim_at_mark(is_rightward: true) }
   if ui.is_pressed(:tab, mods: :shift) { game.aim_at_mark(is_rightward: false) }
+  if ui.is_pressed(:char('p')) { game.pencil_strike_in_sight() }
   if ui.is_pressed(:enter) { game.send_anyone() }
   for scout in Scout.all {
     if ui.is_pressed(:char(number_key(Int(scout)))) { game.send(scout) }
