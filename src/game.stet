@@ -1,6 +1,6 @@
 // A season in the tower. This module and those that it imports know nothing about the screen.
 import random { Rng }
-import ./clock { noon }
+import ./clock { Tick, noon }
 import ./crew { Scout, Target, Trip }
 import ./land { Bearing, Land, Ridge, bearing_count }
 import ./logbook { Logbook }
@@ -176,16 +176,26 @@ pub fn Game.pencil_last_strike(edit self, ridge: Ridge) {
 }
 
 // The strike that's written against in the morning.
-pub fn Game.strike_in_sight(self) -> Bearing? {
+fn Game.strike_in_sight(self) -> Bearing? {
   :morning(morning) = @phase else return none
   logbook.strike_in_sight(bearings(morning.strikes), @sight.bearing)
 }
+
+// The latest note against that strike.
+pub fn Game.last_wisp(self) -> Tick? { @book.entry(try @strike_in_sight()).wisps.last() }
 
 // Pencils the sight's ridge.
 pub fn Game.pencil_strike_in_sight(edit self) {
   claim @has_only_written(old self)
 
   if @start_writing() is some(strike) { @book.pencil(strike, @sight.ridge) }
+}
+
+pub fn Game.note_wisp(edit self) {
+  claim @has_only_written(old self)
+
+  strike = @start_writing() else return
+  if @phase is :morning(morning) { @book.note_wisp(strike, morning.now) }
 }
 
 // Returns the strike in the sight, or has the sight's line say that there's none.

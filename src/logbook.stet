@@ -1,9 +1,11 @@
 // What the lookout has written about one night's strikes. It knows a strike only by its bearing, so
 // it can't give away a ridge or a fire.
+import ./clock { Tick, ticks_per_minute }
 import ./land { Bearing, Ridge }
 
-// All that's written against one strike.
-pub data Entry { is_flagged: Bool = false, ridge: Ridge? = none }
+// All that's written against one strike. A wisp's time is the start of the minute that it was noted
+// in.
+pub data Entry { is_flagged: Bool = false, ridge: Ridge? = none, wisps: List<Tick> = [] }
 
 pub type Logbook { entries: Map<Bearing, Entry> = Map() }
 
@@ -45,6 +47,21 @@ pub fn Logbook.pencil(edit self, strike: Bearing, ridge: Ridge) {
 
   edit entry = @entries.get_or_insert(strike, Entry {})
   entry.ridge = if entry.ridge == ridge { none } else { ridge }
+}
+
+// Notes the minute that the clock shows, or takes the last note back if it's of that minute.
+pub fn Logbook.note_wisp(edit self, strike: Bearing, now: Tick) {
+  spec was = (old self).entry(strike)
+  claim @rewrites(old self, strike, Entry { ..was, wisps: @entry(strike).wisps })
+  claim if was.wisps.last() is some(last) and last == now / 2 * 2 {
+    @entry(strike).wisps + [last] == was.wisps
+  } else {
+    @entry(strike).wisps == was.wisps + [now / 2 * 2]
+  }
+
+  minute = now - now % ticks_per_minute
+  edit entry = @entries.get_or_insert(strike, Entry {})
+  if entry.wisps.last() == minute { _ = entry.wisps.pop() } else { entry.wisps.push(minute) }
 }
 
 // Three degrees.

@@ -1,7 +1,7 @@
 // The lines of text around the picture.
 import extra/term_ui as ui
 import extra/tui { Style }
-import ./clock { due_text, ticks_per_minute, time_text }
+import ./clock { Tick, due_text, ticks_per_minute, time_text }
 import ./crew { Scout, Target, Trip, walk_time }
 import ./game { Refusal }
 import ./land { Bearing, bearing_count }
@@ -61,7 +61,12 @@ pub fn panorama(strikes: [Strike], book: Logbook, paint: fn(edit Picture)) {
     for strike in strikes {
       entry = book.entry(strike.spot.bearing)
       style = if entry.is_flagged { bad } else { amber }
-      frame.put(picture.column_of(F64(strike.spot.bearing)), rows, mark(entry), style)
+      frame.put(
+        picture.column_of(F64(strike.spot.bearing)),
+        rows,
+        mark(entry) + tally(entry),
+        style,
+      )
     }
   })
 }
@@ -73,14 +78,28 @@ fn mark(entry: Entry) -> Text {
   if entry.is_flagged { initial } else { initial.lower_ascii() }
 }
 
-pub fn sight_line(morning: Morning, sight: Target, refused: Refusal?) {
+// The number of wisps, in one character at most, since marks may be only two columns apart.
+fn tally(entry: Entry) -> Text {
+  match entry.wisps.size {
+    0 => ""
+    1..=9 => "{entry.wisps.size}"
+    else => "+"
+  }
+}
+
+pub fn sight_line(morning: Morning, sight: Target, last_wisp: Tick?, refused: Refusal?) {
   if refused is some(:no_strike) { return ui.label(" No strike within 3°.", style: bad) }
   if refused is some(:still_out(scout)) and morning.crew.away_on(scout, morning.now) is some(trip) {
     return ui.label(" {scout.title} isn't back until {due_text(trip.returns())}.", style: bad)
   }
 
   minutes = walk_time(sight.ridge) / ticks_per_minute
-  ui.label(" Sight   {place(sight)}, a {minutes} minute walk", style: amber)
+  note = if last_wisp is some(at) { ", wisp {time_text(at)}" } else { "" }
+  full = " Sight   {place(sight)}, a {minutes} minute walk{note}"
+  brief = " Sight   {place(sight)}, a {minutes} min walk{note}"
+  ui.with_size(height: :fixed(1), (room, _) => {
+    ui.label(if full.char_count() <= room { full } else { brief }, style: amber)
+  })
 }
 
 pub fn scout_line(morning: Morning, scout: Scout) {

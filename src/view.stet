@@ -116,12 +116,13 @@ fn morning_screen(game: Game, morning: Morning) {
   })
 
   ui.column(height: :fixed(text_rows), () => {
-    panels.sight_line(morning, game.sight, game.refused)
+    panels.sight_line(morning, game.sight, game.last_wisp(), game.refused)
     for scout in Scout.all { panels.scout_line(morning, scout) }
   })
 
   panels.key_line([
     ("p", "pencil"),
+    ("w", "wisp"),
     ("arrows", "aim"),
     ("tab", "next strike"),
     ("enter", "send"),
@@ -167,6 +168,7 @@ fn morning_keys(edit game: Game) {
   if ui.is_pressed(:tab) { game.aim_at_mark(is_rightward: true) }
   if ui.is_pressed(:tab, mods: :shift) { game.aim_at_mark(is_rightward: false) }
   if ui.is_pressed(:char('p')) { game.pencil_strike_in_sight() }
+  if ui.is_pressed(:char('w')) { game.note_wisp() }
   if ui.is_pressed(:enter) { game.send_anyone() }
   for scout in Scout.all {
     if ui.is_pressed(:char(number_key(Int(scout)))) { game.send(scout) }

@@ -1,6 +1,7 @@
 // Writing in the logbook: the keys, the marks on the scale, and the sight's line.
 import ./clock { noon }
 import ./players { Player, after_pencilled_night, at_dawn, back_tab, down, right, up }
+import ./screens { Window }
 
 test "at night 1 to 4 pencil the last strike's ridge, which another replaces and the same rubs out" {
   var player = Player.new(9)
@@ -52,21 +53,77 @@ test "Tab goes to a strike's pencilled ridge, and p pencils the sight's" {
   expect player.mark(264) == "!" and player.look().count("ready") == 3
 }
 
-test "with no strike in the sight, p writes nothing and says so until the player aims or sends" {
+test "with no strike in the sight, p and w write nothing and say so until the player aims or sends" {
   var player = at_dawn(9)
   expect player.press(" \t\t\t\t").contains("Sight   289°")
-  _ = player.press(right.repeat(3) + "p")
+  scale = player.screen().scale
+  _ = player.press(right.repeat(3) + each("p", "w"))
   _ = player.skip(100)
-  expect player.sight_line() == " No strike within 3°." and player.screen().scale.count("↑") == 13
+  expect player.sight_line() == " No strike within 3°." and player.screen().scale == scale
   _ = player.press(each(right, up, "\t", "\r", "2"))
   expect player.sight_line().starts_with(" Sight ")
 }
 
-test "in the morning 1 to 4 pencil nothing, and nothing is pencilled in the replay" {
+test "in the morning 1 to 4 pencil nothing, and nothing is written in the replay" {
   var player = at_dawn(9)
   _ = player.press("\t1234")
   expect player.screen().scale.count("↑") == 13
   _ = player.skip(noon)
-  _ = player.press("1234p")
-  expect player.screen().scale.count("↑") == 13
+  scale = player.screen().scale
+  _ = player.press("1234pw")
+  expect player.screen().scale == scale
+}
+
+test "w notes a wisp, and another in the same minute takes it back" {
+  var player = at_dawn(9, each(Window.all).size)
+  _ = player.press(" \t\t")
+  _ = player.skip(80)
+  _ = player.press("w")
+  _ = player.skip(50)
+  _ = player.press("w")
+  expect player.mark(277) == "↑2" and player.sight_line().ends_with(" walk, wisp 07:05")
+
+  // That's the same half of the minute, or the other.
+  _ = player.skip(each(0, 1))
+  _ = player.press("w")
+  expect player.mark(277) == "↑1" and player.sight_line().ends_with(" walk, wisp 06:40")
+  expect not player.press("\t").contains("wisp 0")
+}
+
+test "the count goes from 1 to 9 and then +, and stays through the replay" {
+  var player = at_dawn(9, each(Window.all).size)
+  _ = player.press(" \t\tp")
+
+  // The first two notes are only half a minute apart, but in different minutes.
+  _ = player.skip(1)
+  for count in "123456789++".chars {
+    _ = player.press("w")
+    expect player.mark(277) == "t{count}"
+    _ = player.skip(2 - player.morning().now % 2)
+  }
+
+  _ = player.skip(noon)
+  expect player.mark(277) == "t+"
+}
+
+test "w goes to the nearest strike within three degrees, and to the lower one on a tie" {
+  (tabs, steps, sight, noted) = each((1, 6, 280, 277), (1, 7, 281, 282), (4, 2, 292, 289))
+  var player = at_dawn(9)
+  expect player.press(" " + "\t".repeat(tabs) + right.repeat(steps) + "w")
+    .contains("Sight   {sight}°")
+  expect player.mark(noted) == "↑1" and player.screen().scale.count("1") == 1
+  expect player.sight_line().ends_with("wisp 06:00")
+}
+
+test "a note takes the place of a scout's refusal on the sight's line" {
+  var player = at_dawn(9)
+  expect player.press("\t11").contains("Ada isn't back")
+  expect player.press("w").contains("wisp 06:00")
+}
+
+test "in the smallest window, no count covers another strike's mark" (seed: u32) {
+  var player = at_dawn(seed, Window.smallest.size)
+  marks = player.screen().marks()
+  _ = player.press("\tw".repeat(13))
+  expect player.screen().marks() == marks and player.screen().scale.count("↑1") == 13
 }
