@@ -27,6 +27,7 @@ pub type Game {
   // What the player has written about this round's strikes.
   pub readonly book: Logbook = Logbook.new(),
   pub is_reading_help: Bool = true,
+  pub is_reading_book: Bool = false,
   pub is_paused: Bool = false,
   pub is_fast: Bool = false,
 }
@@ -154,6 +155,15 @@ fn Game.begin(edit self, take phase: Phase) {
 // Writing sends no scout, and leaves the storm, the fires and the rounds to come as they were.
 spec fn Game.has_only_written(self, earlier: Game) -> Bool {
   identical(self, Game { ..earlier, book: @book, refused: @refused })
+}
+
+// Reading changes nothing but what's open.
+pub spec fn Game.has_only_read(self, earlier: Game) -> Bool {
+  identical(self, Game {
+    ..earlier,
+    is_reading_help: @is_reading_help,
+    is_reading_book: @is_reading_book,
+  })
 }
 
 // The strike that's written against at night.

@@ -119,12 +119,12 @@ test "a bolt is on the screen for all of its beats, even after an early n, and i
   expect is_orange == strikes.map(strike => strike.lingers)
 }
 
-test "a bolt waits for a player who opens the help, pauses or shrinks the window" {
+test "a bolt waits for a player who opens the help or the book, pauses or shrinks the window" {
   var player = Player.new(1)
   while player.flash() is none { player.game.advance() }
   before = player.screen()
 
-  key = each(some("?"), some(" "), none)
+  key = each(some("?"), some("b"), some(" "), none)
   if key is some(keys) { _ = player.press(keys) } else { player.session.resize((59, 15)) }
   for _ in 0..20 { _ = player.wait() }
   if key is some(keys) { _ = player.press(keys) } else { player.session.resize((80, 24)) }

@@ -108,3 +108,26 @@ pub fn after_pencilled_night() -> Player {
   _ = player.press("n ")
   player
 }
+
+// Opens the book, scrolls to its end a row at a time, and closes it. Returns the heading and then
+// every line that wasn't blank, with single spaces.
+pub fn Player.read_book(edit self) -> List<Text> {
+  var page = book_rows(@press("b"))
+  var lines = copy page
+  loop {
+    next = book_rows(@press(down))
+    if next == page { break }
+    lines.push(next.last() else panic("the book has rows"))
+    page = next
+  }
+
+  _ = @press("b")
+  expect not lines.any(line => line.contains("…"))
+  lines.filter(line => not line.is_empty())
+}
+
+// This leaves out the scroll bar and the line of keys.
+fn book_rows(screen: Str) -> List<Text> {
+  lines = screen.lines()
+  lines[..lines.size - 1].map(line => line.replace("┃", "").words().list().join(" "))
+}

@@ -10,10 +10,11 @@ import ./hindsight
 import ./land { Land, Ridge }
 import ./lightning
 import ./morning { Morning }
+import ./pages
 import ./panels
 import ./replay { Replay }
 import ./sights
-import ./storm { Storm }
+import ./storm { Storm, bearings }
 
 const least_columns = 60
 const least_rows = 16
@@ -39,6 +40,9 @@ pub fn show(edit game: Game) {
 }
 
 fn play(edit game: Game) {
+  // Nothing happens in the game while the book is open.
+  claim if game.is_reading_book { game.has_only_read(old game) }
+
   if game.is_reading_help {
     if ui.is_pressed(:enter) or ui.is_pressed(:escape) or ui.is_pressed(:char('?')) {
       game.is_reading_help = false
@@ -48,6 +52,11 @@ fn play(edit game: Game) {
   }
 
   if ui.is_pressed(:char('?')) { game.is_reading_help = true }
+  if ui.is_pressed(:char('b')) { game.is_reading_book = not game.is_reading_book }
+  if game.is_reading_book {
+    if ui.is_pressed(:escape) { game.is_reading_book = false }
+    return book_screen(game)
+  }
 
   // Time waits for a terminal that hasn't taken the last frame, so that no strike goes unseen.
   if not game.is_paused and ui.every("time", step_time(game)) and Backlog.is_empty() {
@@ -101,9 +110,9 @@ fn night_screen(game: Game, land: Land, storm: Storm) {
     }
   })
 
-  var keys: List<(Str, Str)> = [("enter", "flag the last strike")]
+  var keys: List<(Str, Str)> = [("enter", "flag last strike")]
   if storm.is_over() { keys.push(("n", "morning")) }
-  keys.extend([("space", "pause"), ("f", "fast"), ("?", "help"), ("q", "quit")])
+  keys.extend([("b", "book"), ("space", "pause"), ("f", "fast"), ("?", "help"), ("q", "quit")])
   panels.key_line(keys)
 }
 
@@ -124,8 +133,9 @@ fn morning_screen(game: Game, morning: Morning) {
     ("p", "pencil"),
     ("w", "wisp"),
     ("arrows", "aim"),
-    ("tab", "next strike"),
+    ("tab", "marks"),
     ("enter", "send"),
+    ("b", "book"),
     ("space", "pause"),
     ("f", "fast"),
     ("?", "help"),
@@ -140,10 +150,21 @@ fn replay_screen(game: Game, replay: Replay) {
   panels.key_line([
     ("←→", "seek"),
     ("tab", "sightings"),
+    ("b", "book"),
     ("space", "pause"),
     ("n", "next storm"),
     ("q", "quit"),
   ])
+}
+
+fn book_screen(game: Game) {
+  match game.phase {
+    :night(_, storm) => pages.show(game.book, bearings(storm.log), "night")
+    :morning(morning) => pages.show(game.book, bearings(morning.strikes), time_text(morning.now))
+    :replay(replay) => pages.show(game.book, bearings(replay.morning.strikes), "replay")
+  }
+
+  panels.key_line([("↑↓", "scroll"), ("b", "close"), ("?", "help"), ("q", "quit")])
 }
 
 fn night_keys(edit game: Game) {

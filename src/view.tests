@@ -195,7 +195,8 @@ test "no keys, waits or window sizes break the game" (seed: u32, moves: List<Mov
 test "a narrow window lists whole keys, and still says how to get help" {
   var player = Player.new(1, (least_columns, least_rows))
   player.sleep_until_morning()
-  expect player.look().lines().last()?.trim() == "enter send  space pause  f fast  ? help  q quit"
+  expect player.look().lines().last()?.trim()
+    == "enter send  b book  space pause  f fast  ? help  q quit"
 }
 
 test "the smallest window has a scout's whole report, and the replay's whole seed" {

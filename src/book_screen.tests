@@ -1,0 +1,150 @@
+// Rules 10 and 11 on the screen: what the open book lists, and what waits while it's open.
+import ./clock { noon, time_text }
+import ./game { dawn_of_round }
+import ./players { Player, after_pencilled_night, at_dawn, back_tab, down, left, right, up }
+import ./screens { Window }
+
+const escape = "\x1b"
+
+// The lines that begin with a bearing.
+fn strike_lines(book: [Text]) -> List<Text> {
+  book.filter(line => line.words().first() is some(word) and word.ends_with("°"))
+}
+
+test "the book lists each strike by rising bearing, with its flag and its pencilled ridge" {
+  var player = after_pencilled_night()
+  player.session.resize(each(Window.all).size)
+  expect strike_lines(player.read_book()) == [
+    "217°",
+    "223°",
+    "228°",
+    "246° Far Divide",
+    "253°",
+    "264° ! Granite Ridge",
+    "271°",
+    "277° Far Divide",
+    "282°",
+    "289°",
+    "307° Cedar Ridge",
+    "313°",
+    "319°",
+  ]
+}
+
+test "the book lists every noted time, and none that was taken back" {
+  var player = at_dawn(9, each(Window.all).size)
+  _ = player.press(" \t\t")
+  for ticks in [80, 50] {
+    _ = player.skip(ticks)
+    _ = player.press("w")
+  }
+
+  expect player.read_book().join(" ").contains(" 277° wisps 06:40 07:05 282° ")
+  _ = player.press("w")
+  expect player.read_book().join(" ").contains(" 277° wisps 06:40 282° ")
+
+  // That's ten notes in all, or so many that they don't fit on a page.
+  var times = "06:40"
+  for _ in 1..each(10, 150) {
+    _ = player.skip(2)
+    _ = player.press("w")
+    times += " {time_text(player.morning().now)}"
+  }
+
+  expect player.mark(277) == "↑+"
+  expect player.read_book().join(" ").contains(" 277° wisps {times} 282° ")
+}
+
+test "the book opened in mid-bolt has just the strikes so far, and the bolt then has the rest of its time" {
+  var player = Player.new(9, each(Window.smallest, Window.usual).size)
+  _ = player.press(each("", "f"))
+  player.wait_for_bolt(5)
+  _ = player.wait()
+  (before, night) = (player.screen(), copy player.game.phase)
+  expect strike_lines(player.read_book()) == ["217°", "253°", "264°", "307°", "313°"]
+
+  _ = player.press("b")
+  for _ in 0..60 {
+    player.session.advance(1s)
+    expect player.look().contains("Logbook")
+  }
+
+  _ = player.press(each("b", escape))
+  expect player.screen() == before and player.game.phase == night
+  while player.is_storming() { _ = player.wait() }
+  expect player.look().contains("13 strikes")
+}
+
+// Goes to the end of the storm, to 06:50 or to that time in the replay, with the sight on a strike.
+fn player_in(part: Str, size: (Int, Int)) -> Player {
+  var player = Player.new(9, size)
+  while player.is_storming() { player.game.advance() }
+  if part == "night" { return player }
+  _ = player.press("n\t")
+  _ = player.skip(if part == "morning" { 100 } else { noon + 100 })
+  player
+}
+
+test "with the book open, time stands still and no other key does anything" {
+  var player = player_in(each("night", "morning", "replay"), Window.usual.size)
+  _ = player.press(each("", " ", "f"))
+  (screen, before) = (player.look(), copy player.game)
+  book = player.press("b")
+  for key in [
+    "n",
+    "1",
+    "2",
+    "3",
+    "4",
+    "\r",
+    "p",
+    "w",
+    " ",
+    "f",
+    "\t",
+    back_tab,
+    left,
+    right,
+    "h",
+    "l",
+  ] {
+    _ = player.press(key)
+    expect player.wait() == book
+  }
+
+  expect player.press(up + down + "jk" + escape) == screen
+  expect player.game.phase == before.phase and player.game.book == before.book
+}
+
+test "the help opens over the book and goes back to it, and q quits from it" {
+  var player = at_dawn(9)
+  book = player.press("b")
+  expect player.press("?").contains("LIGHTNING") and player.press("b").contains("LIGHTNING")
+  expect player.press(each("?", "\r", escape)) == book
+  _ = player.press("q")
+  expect player.session.has_quit()
+}
+
+test "the arrows, or j and k, scroll the book both ways" {
+  (onward, back) = each((down, up), ("j", "k"))
+  var player = Player.new(9, Window.smallest.size)
+  player.game = dawn_of_round(9, 4)
+  player.game.is_reading_help = false
+  top = player.press("b")
+  expect player.press(onward).lines()[1].first_bytes(20).trim()
+    == top.lines()[2].first_bytes(20).trim()
+  expect player.press(onward.repeat(40) + back.repeat(40)) == top
+}
+
+test "the night, the morning and the replay offer b at any width" {
+  var player = Player.new(9)
+  for part in ["dusk", "night", "morning", "replay"] {
+    if part != "dusk" { player = player_in(part, (80, 24)) }
+    for columns in 60..=110 {
+      player.session.resize((columns, 16))
+      screen = player.look()
+      expect screen.contains(" b book ") and not screen.contains("…")
+      if part == "night" { expect screen.contains(" n morning ") }
+    }
+  }
+}
