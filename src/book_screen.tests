@@ -1,7 +1,10 @@
 // Rules 10 and 11 on the screen: what the open book lists, and what waits while it's open.
 import ./clock { noon, time_text }
-import ./game { dawn_of_round }
-import ./players { Player, after_pencilled_night, at_dawn, back_tab, down, left, right, up }
+import ./game { dawn_of_round, wake_to }
+import ./morning { with_other_truth }
+import ./players {
+  Player, after_busy_morning, after_pencilled_night, at_dawn, back_tab, down, left, right, up,
+}
 import ./screens { Window }
 
 const escape = "\x1b"
@@ -147,4 +150,47 @@ test "the night, the morning and the replay offer b at any width" {
       if part == "night" { expect screen.contains(" n morning ") }
     }
   }
+}
+
+test "the book keeps every trip in the order sent, with its due time and then its report" {
+  size = each(Window.all).size
+  var player = after_busy_morning(300, size)
+  expect player.read_trips()
+    == [
+      "06:00 Ada 277° on Granite Ridge no fire",
+      "06:00 Bo 303° on Tamarack Ridge no fire",
+      "06:00 Cruz 246° on Far Divide put out a tree",
+      "08:00 Bo 246° on Far Divide due by 09:05",
+    ].join(" ")
+
+  _ = player.skip(69)
+  expect player.read_trips().ends_with("due by 09:05")
+  _ = player.skip(1)
+  expect player.read_trips().ends_with("08:00 Bo 246° on Far Divide already out")
+
+  player = after_busy_morning(440, size)
+  expect player.read_trips().ends_with(
+    "09:00 Ada 277° on Tamarack Ridge too late 09:00 Cruz 302° on Tamarack Ridge no fire"
+  )
+}
+
+// No scout gets anywhere in under 60 ticks.
+type Soon = Int where 0 <= it < 60
+
+test "until a scout arrives, other ridges and other fires give the same book and the same sight" (
+  seed: u32,
+  choices: List<u8>,
+  later: Soon,
+) {
+  keys = ["\t", back_tab, "p", "w", "\r", up, down, left]
+  day = at_dawn(seed).morning()
+  seen = [day, with_other_truth(day)].map(twin => {
+    var player = at_dawn(seed)
+    wake_to(edit player.game, twin)
+    _ = player.press(choices.first_items(30).map(choice => keys[choice % keys.size]).join(""))
+    _ = player.skip(later)
+    (player.screen().scale, player.screen().below, player.read_book())
+  })
+
+  expect seen[0] == seen[1]
 }

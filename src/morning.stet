@@ -135,6 +135,26 @@ pub fn Morning.finding(self, trip: Trip) -> Finding {
   if there.is_empty() { :nothing } else { :already_out }
 }
 
+// What the lookout has been told of a trip. A scout has nothing to tell until they get there.
+pub fn Morning.report(self, trip: Trip) -> Finding? {
+  claim (result is none) == (@now < trip.arrives())
+  claim if result is some(found) { found == @finding(trip) }
+
+  // No report foretells anything. The fire has already run, or another scout has already been
+  // there.
+  claim if @crew.trips.has(trip) and result is some(:too_late) {
+    any fire in @fires { trip.target.covers(fire.root) and fire.runs_at <= @now }
+  }
+
+  claim if @crew.trips.has(trip) and result is some(:already_out) {
+    every fire in @fires {
+      if trip.target.covers(fire.root) { @rescue(fire) is some(other) and other.arrives() <= @now }
+    }
+  }
+
+  if @now < trip.arrives() { none } else { @finding(trip) }
+}
+
 // This tree's pale smoke, as far as it's in sight. The morning's air and the replay both use this.
 pub fn Morning.smoke_from(self, fire: Fire, at: Tick) -> List<Puff> {
   claim every puff in result { @land.can_see(puff.spot, puff.height) }

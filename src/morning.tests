@@ -112,6 +112,17 @@ pub fn twins(day: Morning, root: land.Spot, wakes_at: Tick) -> (Morning, Morning
   )
 }
 
+// The same morning, but with each strike on another ridge, and with its fires at other strikes.
+pub fn with_other_truth(day: Morning) -> Morning {
+  strikes = day.strikes.map(strike => {
+    Strike { ..strike, spot: land.Spot { ..strike.spot, depth: (strike.spot.depth + 8) % 32 } }
+  })
+
+  unlit =
+    strikes.filter(strike => not day.fires.any(fire => fire.root.bearing == strike.spot.bearing))
+  Morning { ..day, strikes, fires: unlit.map(strike => Fire { ..day.fires[0], root: strike.spot }) }
+}
+
 // The same morning with no mist, and with only these of its fires.
 pub fn with_only(day: Morning, lit: [Fire]) -> Morning {
   Morning { ..day, mist: [], fires: copy lit }
@@ -137,4 +148,27 @@ test "fresh mist is still rising when the last tree starts to smoke" (seed: u32)
 test "the wind is felt, and shifts in the course of a morning" (seed: u32) {
   speeds = dawn(seed).wind.speeds
   expect (speeds.max() else 0) - (speeds.min() else 0) >= 30
+}
+
+data Order { wait: u8, scout: Scout, tree: u8 }
+
+test "a report never changes once it's made, whoever is sent later" (
+  seed: u32,
+  orders: List<Order>,
+) {
+  var day = dawn(seed), told = Map<Trip, Finding>()
+  for order in orders.first_items(20) {
+    root = day.fires[order.tree % 2].root
+    if day.crew.away_on(order.scout, day.now) is none {
+      day.send(order.scout, Target { bearing: root.bearing, ridge: root.ridge() })
+    }
+
+    for _ in 0..order.wait / 2 {
+      for trip in day.crew.trips {
+        if day.report(trip) is some(found) { expect told.get_or_insert(trip, found) == found }
+      }
+
+      day.advance()
+    }
+  }
 }

@@ -121,14 +121,11 @@ pub fn scout_line(morning: Morning, scout: Scout) {
   })
 }
 
-// A scout has nothing to tell until they get there, and is brief if there's little room.
+// A scout is brief if there's little room.
 fn report(morning: Morning, trip: Trip, room: Size) -> (Text, Style) {
   there = place(trip.target)
-  if morning.now < trip.arrives() {
-    return ("Due at {there} by {due_text(trip.arrives())}", plain)
-  }
-
-  (full, brief, style) = match morning.finding(trip) {
+  finding = morning.report(trip) else return ("Due at {there} by {due_text(trip.arrives())}", plain)
+  (full, brief, style) = match finding {
     :put_out(1) => ("Put out a smoldering tree at {there}!", "Put out 1 at {there}!", good)
     :put_out(count) =>
       ("Put out {count} smoldering trees at {there}!", "Put out {count} at {there}!", good)

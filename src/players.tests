@@ -1,8 +1,9 @@
 // A player for tests, who runs the view in a Session with no terminal.
 import extra/term_ui as ui
 import extra/tui
+import ./crew { Scout }
 import ./game { Game }
-import ./land { Spot }
+import ./land { Ridge, Spot }
 import ./morning { Morning }
 import ./replay { Replay }
 import ./screens { Screen }
@@ -130,4 +131,40 @@ pub fn Player.read_book(edit self) -> List<Text> {
 fn book_rows(screen: Str) -> List<Text> {
   lines = screen.lines()
   lines[..lines.size - 1].map(line => line.replace("┃", "").words().list().join(" "))
+}
+
+// Tabs to the strike at these degrees, turns by so many presses, and sends a scout to a ridge.
+pub fn Player.send(edit self, scout: Scout, degrees: Int, turns: Int, ridge: Ridge) {
+  _ = @press("\t")
+  while 210 + @game.sight.bearing / 2 != degrees { _ = @press("\t") }
+  turn = (if turns < 0 { left } else { right }).repeat(turns.abs())
+  _ = @press(turn + down.repeat(3) + up.repeat(Int(ridge)) + "{Int(scout) + 1}")
+}
+
+// Round 1 of seed 9 at this tick of its morning, with as many of these trips as have left.
+pub fn after_busy_morning(until: Int, size: (Int, Int)) -> Player {
+  var player = at_dawn(9, size)
+  for (leaves, scout, degrees, turns, ridge) in [
+    (0, Scout.ada, 277, 0, Ridge.granite),
+    (0, Scout.bo, 307, -3, Ridge.tamarack),
+    (0, Scout.cruz, 246, 0, Ridge.divide),
+    (240, Scout.bo, 246, 0, Ridge.divide),
+    (360, Scout.ada, 277, 0, Ridge.tamarack),
+    (360, Scout.cruz, 313, -7, Ridge.tamarack),
+    (640, Scout.ada, 313, 0, Ridge.tamarack),
+    (642, Scout.bo, 313, 0, Ridge.tamarack),
+  ] {
+    if leaves > until { break }
+    _ = player.skip(leaves - player.morning().now)
+    player.send(scout, degrees, turns, ridge)
+  }
+
+  _ = player.skip(until - player.morning().now)
+  player
+}
+
+// The book's text from the first trip on, as one line.
+pub fn Player.read_trips(edit self) -> Text {
+  book = @read_book()
+  book[(book.find("Trips") else panic("there's no list of trips")) + 1..].join(" ")
 }
