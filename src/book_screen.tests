@@ -9,15 +9,10 @@ import ./screens { Window }
 
 const escape = "\x1b"
 
-// The lines that begin with a bearing.
-fn strike_lines(book: [Text]) -> List<Text> {
-  book.filter(line => line.words().first() is some(word) and word.ends_with("°"))
-}
-
 test "the book lists each strike by rising bearing, with its flag and its pencilled ridge" {
   var player = after_pencilled_night()
   player.session.resize(each(Window.all).size)
-  expect strike_lines(player.read_book()) == [
+  expect player.read_strikes() == [
     "217°",
     "223°",
     "228°",
@@ -64,7 +59,7 @@ test "the book opened in mid-bolt has just the strikes so far, and the bolt then
   player.wait_for_bolt(5)
   _ = player.wait()
   (before, night) = (player.screen(), copy player.game.phase)
-  expect strike_lines(player.read_book()) == ["217°", "253°", "264°", "307°", "313°"]
+  expect player.read_strikes() == ["217°", "253°", "264°", "307°", "313°"]
 
   _ = player.press("b")
   for _ in 0..60 {

@@ -2,11 +2,13 @@
 import extra/term_ui as ui
 import extra/tui { Style }
 import ./clock { due_text, time_text }
+import ./corrections { Correction }
 import ./crew { Trip }
 import ./land { Bearing }
 import ./logbook { Entry, Logbook }
 import ./morning { Finding }
 import ./panels
+import ./replay { Replay }
 
 // It's handed only the strikes' bearings and the scouts' reports, so it has nothing to give away.
 pub fn show(book: Logbook, strikes: [Bearing], trips: [(Trip, Finding?)], detail: Str) {
@@ -14,10 +16,29 @@ pub fn show(book: Logbook, strikes: [Bearing], trips: [(Trip, Finding?)], detail
   scrolled(() => {
     ui.label(" Strikes  Pencilled", style: panels.strong)
     if strikes.is_empty() { ui.label(" None", style: panels.faint) }
-    for strike in strikes.sorted() { strike_lines(strike, book.entry(strike)) }
+    for strike in strikes.sorted() { strike_lines(strike, book.entry(strike), none) }
     trips_title(trips.size)
     for (trip, report) in trips {
       (words, style) = report_words(trip, report)
+      trip_line(trip, words, style)
+    }
+  })
+}
+
+// The book as the replay corrects it, wherever that's wound to.
+pub fn show_corrected(book: Logbook, replay: Replay) {
+  total = corrections.total(replay, book)
+  score = if total.pencilled > 0 { "{total.right} of {total.pencilled} ridges right" } else { "" }
+  panels.heading("Logbook, corrected", score)
+  scrolled(() => {
+    ui.label(" Strikes  Pencilled            Struck", style: panels.strong)
+    for line in corrections.of_strikes(replay, book) {
+      strike_lines(line.bearing, book.entry(line.bearing), line)
+    }
+
+    trips_title(replay.morning.crew.trips.size)
+    for trip in replay.morning.crew.trips {
+      (words, style) = report_words(trip, replay.morning.report(trip))
       trip_line(trip, words, style)
     }
   })
@@ -33,14 +54,18 @@ fn scrolled(lines: fn()) {
 // The columns that a strike's bearing and flag take up.
 const strike_margin = 10
 
-fn strike_lines(strike: Bearing, entry: Entry) {
+// The longest name, and a space.
+const ridge_width = 15
+
+fn strike_lines(strike: Bearing, entry: Entry, correction: Correction?) {
   ui.row(() => {
     ui.row(width: :fixed(strike_margin), () => {
       ui.label(" {panels.degrees(strike)} ", style: panels.amber)
       if entry.is_flagged { ui.label("!", style: panels.bad) }
     })
 
-    ui.label(entry.ridge?.title else "")
+    ui.label(entry.ridge?.title else "", width: :fixed(ridge_width))
+    if correction is some(truth) { correction_labels(truth) }
   })
 
   if entry.wisps.is_empty() { return }
@@ -49,6 +74,22 @@ fn strike_lines(strike: Bearing, entry: Entry) {
     ui.label("wisps ", style: panels.faint)
     ui.text(entry.wisps.map(at => time_text(at)).join(" "), width: :fill)
   })
+}
+
+fn correction_labels(truth: Correction) {
+  (verdict, style) = match truth.is_right {
+    some(true) => ("right", panels.good)
+    some(false) => ("wrong", panels.bad)
+    none => ("", panels.plain)
+  }
+
+  ui.label(verdict, style: style, width: :fixed(6))
+  ui.label(truth.ridge.title, width: :fixed(ridge_width))
+  if truth.tree is some(number) {
+    ui.label("tree {number}", style: panels.amber)
+  } else {
+    ui.label("no fire", style: panels.faint)
+  }
 }
 
 fn trips_title(count: Size) {

@@ -163,6 +163,11 @@ pub fn after_busy_morning(until: Int, size: (Int, Int)) -> Player {
   player
 }
 
+// The book's lines that begin with a bearing.
+pub fn Player.read_strikes(edit self) -> List<Text> {
+  @read_book().filter(line => line.cut(' ').0.ends_with("°"))
+}
+
 // The book's text from the first trip on, as one line.
 pub fn Player.read_trips(edit self) -> Text {
   book = @read_book()

@@ -160,16 +160,14 @@ fn replay_screen(game: Game, replay: Replay) {
 fn book_screen(game: Game) {
   match game.phase {
     :night(_, storm) => pages.show(game.book, bearings(storm.log), [], "night")
-    :morning(morning) => morning_book(game, morning)
-    :replay(replay) => morning_book(game, replay.morning)
+    :morning(morning) => {
+      trips = morning.crew.trips.map(trip => (trip, morning.report(trip)))
+      pages.show(game.book, bearings(morning.strikes), trips, time_text(morning.now))
+    }
+    :replay(replay) => pages.show_corrected(game.book, replay)
   }
 
   panels.key_line([("↑↓", "scroll"), ("b", "close"), ("?", "help"), ("q", "quit")])
-}
-
-fn morning_book(game: Game, morning: Morning) {
-  trips = morning.crew.trips.map(trip => (trip, morning.report(trip)))
-  pages.show(game.book, bearings(morning.strikes), trips, time_text(morning.now))
 }
 
 fn night_keys(edit game: Game) {
