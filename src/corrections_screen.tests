@@ -1,8 +1,9 @@
 // Rule 12 on the screen: the book as the replay corrects it.
 import ./clock { noon }
+import ./crew { Scout }
 import ./game { dawn_of_round }
 import ./land { Ridge }
-import ./players { Player, after_pencilled_night, down, right, up }
+import ./players { Player, after_busy_morning, after_pencilled_night, at_dawn, down, right, up }
 import ./screens { Window }
 
 test "the replay's book gives each strike its true ridge and its tree, wherever it's wound to" {
@@ -61,4 +62,62 @@ test "whatever is pencilled, the corrections agree with the replay's own list of
   pencilled = guesses.count(guess => guess is not none)
   total = if pencilled > 0 { " {right_ones} of {pencilled} ridges right" } else { "" }
   expect player.read_book()[0] == "Logbook, corrected{total}"
+}
+
+test "the replay's book says what became of each trip" {
+  var player = after_busy_morning(noon, each(Window.all).size)
+  expect player.read_trips()
+    == [
+      "06:00 Ada 277° on Granite Ridge wrong ridge: tree 1 was on Tamarack Ridge",
+      "06:00 Bo 303° on Tamarack Ridge wide: tree 3 was at 313°",
+      "06:00 Cruz 246° on Far Divide put out tree 2",
+      "08:00 Bo 246° on Far Divide tree 2 was already out",
+      "09:00 Ada 277° on Tamarack Ridge too late: tree 1 ran at 09:24",
+      "09:00 Cruz 302° on Tamarack Ridge no fire near",
+      "11:20 Ada 313° on Tamarack Ridge too late: tree 3 ran at 10:50",
+      "11:21 Bo 313° on Tamarack Ridge still walking at noon",
+    ].join(" ")
+}
+
+test "a trip may put out two trees, and a miss names just one of them" {
+  var player = at_dawn(12)
+  player.send(:ada, 307, 2, :cedar)
+  _ = player.skip(20)
+  _ = player.press("2" + up + "3")
+  _ = player.skip(40)
+  expect player.read_trips().starts_with("06:00 Ada 310° on Cedar Ridge put out 2 trees ")
+
+  _ = player.skip(noon)
+  expect player.read_trips()
+    == [
+      "06:00 Ada 310° on Cedar Ridge put out tree 1 and tree 2",
+      "06:10 Bo 310° on Cedar Ridge tree 1 was already out",
+      "06:10 Cruz 310° on Tamarack Ridge wrong ridge: tree 1 was on Cedar Ridge",
+    ].join(" ")
+  expect not player.read_book().any(line => line.contains("right"))
+}
+
+test "in the smallest window, scrolling reaches all of a fourth round, and the next night is blank" {
+  var player = Player.new(9, Window.smallest.size)
+  player.game = dawn_of_round(9, 4)
+  player.game.is_reading_help = false
+
+  // Cedar Ridge is the nearest, so this is as many trips as a morning has room for.
+  for _ in 0..4 {
+    _ = player.press(down.repeat(3) + "\tpw1\tw2\tw3")
+    _ = player.skip(min(190, noon - 1 - player.morning().now))
+  }
+
+  for ticks in [0, 1] {
+    expect player.skip(ticks).contains(if ticks == 0 { "Morning 4" } else { "Three days later" })
+    expect player.read_strikes().size == 16
+    trips = player.read_trips()
+    for time in ["06:00", "07:35", "09:10", "10:45"] {
+      for scout in Scout.all { expect trips.count("{time} {scout.title} ") == 1 }
+    }
+  }
+
+  expect player.press("n").contains("Night 5")
+  expect player.screen().scale.chars.all(glyph => glyph is '─' | '┬')
+  expect player.read_book() == ["Logbook night", "Strikes Pencilled", "None", "Trips", "None"]
 }

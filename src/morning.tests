@@ -98,6 +98,14 @@ test "one search puts out every tree that it covers" {
 // These let the screen's tests set up a morning.
 pub fn with_wind(day: Morning, wind: Wind) -> Morning { Morning { ..day, wind } }
 
+pub fn with_fires(lit: [Fire]) -> Morning {
+  Morning {
+    ..dawn(1),
+    strikes: lit.map(fire => Strike { spot: fire.root, lingers: true }),
+    fires: copy lit,
+  }
+}
+
 // Two mornings with the same strikes and the same wisps. Those from this hollow are smoke in the
 // first, and mist in the second.
 pub fn twins(day: Morning, root: land.Spot, wakes_at: Tick) -> (Morning, Morning) {

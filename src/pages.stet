@@ -38,7 +38,7 @@ pub fn show_corrected(book: Logbook, replay: Replay) {
 
     trips_title(replay.morning.crew.trips.size)
     for trip in replay.morning.crew.trips {
-      (words, style) = report_words(trip, replay.morning.report(trip))
+      (words, style) = outcome_words(replay, trip)
       trip_line(trip, words, style)
     }
   })
@@ -125,5 +125,22 @@ fn report_words(trip: Trip, report: Finding?) -> (Text, Style) {
     :too_late => ("too late", panels.bad)
     :already_out => ("already out", panels.plain)
     :nothing => ("no fire", panels.plain)
+  }
+}
+
+fn outcome_words(replay: Replay, trip: Trip) -> (Text, Style) {
+  match corrections.of_trip(replay, trip) {
+    :still_walking => ("still walking at noon", panels.faint)
+    :put_out(trees) => ("put out {trees.map(tree => "tree {tree}").join(" and ")}", panels.good)
+    :missed(how, tree) => {
+      fire = replay.stories[tree - 1].fire
+      match how {
+        :too_late => ("too late: tree {tree} ran at {time_text(fire.runs_at)}", panels.bad)
+        :already_out => ("tree {tree} was already out", panels.plain)
+        :wrong_ridge => ("wrong ridge: tree {tree} was on {fire.root.ridge().title}", panels.amber)
+        :wide => ("wide: tree {tree} was at {panels.degrees(fire.root.bearing)}", panels.amber)
+      }
+    }
+    :no_fire_near => ("no fire near", panels.plain)
   }
 }
