@@ -1,4 +1,5 @@
-// The page that opens the game, and that ? brings back. It fits the smallest window.
+// The two pages that open the game, and that ? brings back. Each fits the smallest window.
+import bytes { Bytes, encode_to, try_decode }
 import random
 import extra/term_ui as ui
 import ./land { Land }
@@ -7,16 +8,37 @@ import ./panels
 import ./picture { Picture }
 import ./scenery
 
-const paragraphs = [
-  ("Night", "Watch where the bolts land. Enter flags the last one in your log, under the view."),
+const advice = [
+  (
+    "Night",
+    "Watch where the bolts land. Enter flags the last one in your log, and 1 to 4 pencil in its ridge.",
+  ),
   ("Mist", "lifts from a damp hollow once, drifts free, and thins as the sun arrives."),
   (
     "Smoke",
-    "looks just the same, but keeps returning to one root. If that's behind a ridge, only the top shows, downwind.",
+    "looks just the same, but keeps returning to one root. If that's behind a ridge, only the top shows, downwind. For smoke from behind a crest, aim at the next ridge out.",
   ),
   (
     "Scouts",
     "Aim at a root with the arrows, or Tab to a strike. Enter or 1, 2, 3 sends a scout, who is gone for hours. A fire may run wild any time after 09:20.",
+  ),
+  ("Book", "b opens your logbook. The replay corrects it."),
+]
+
+const keys = [
+  (
+    "Night",
+    "Enter flags the last strike. 1 to 4 pencil Cedar, Tamarack, Granite or Far Divide against it. After the storm, n begins the morning.",
+  ),
+  (
+    "Morning",
+    "Arrows or h j k l aim. Tab and Shift-Tab go round the strikes. p pencils the sight's ridge. w notes a wisp. Enter or 1, 2, 3 sends a scout.",
+  ),
+  ("Replay", "← → or h l seek. Tab goes to the next first sighting. n begins the next storm."),
+  ("Book", "b opens it, and b or Esc closes it. ↑ ↓, j k, PgUp, PgDn, Home and End scroll it."),
+  (
+    "Also",
+    "Space pauses, f hurries time and q quits. ? opens this help, and ?, Enter or Esc closes it.",
   ),
 ]
 
@@ -27,7 +49,19 @@ fn land_from(seed: Int) -> Land {
   Land.new(edit rng)
 }
 
+type Page { has_keys: Bool = false }
+
+Page is Bytes { is_saved = false }
+
+// The page is forgotten once the help is closed, so it always opens on the first.
 pub fn show() {
+  ui.with_state("help", "page", Page {}, try_decode<Page>, encode_to<Page>, (edit page) => {
+    if ui.is_pressed(:tab) { page.has_keys = not page.has_keys }
+    if page.has_keys { show_page(keys, "back") } else { show_page(advice, "every key") }
+  })
+}
+
+fn show_page(paragraphs: [(Str, Str)], other_page: Str) {
   ui.canvas((edit frame) => {
     if frame.rows < 5 { return }
     var picture = Picture.new(frame.columns, frame.rows, Palette.is_coarse())
@@ -38,7 +72,11 @@ pub fn show() {
   ui.column(gap: 1, () => {
     ui.label("THE MORNING AFTER LIGHTNING", style: panels.amber, align: :center)
     ui.column(() => for (title, words) in paragraphs { paragraph(title, words) })
-    ui.label("Enter: up to the tower    q: quit", style: panels.amber, align: :center)
+    ui.label(
+      "Enter: up to the tower    Tab: {other_page}    q: quit",
+      style: panels.amber,
+      align: :center,
+    )
   })
 }
 

@@ -157,6 +157,40 @@ test "the game opens on its help, which fits the smallest window and holds the s
   expect player.press("\r").contains("Night 1") and player.press("?").contains("LIGHTNING")
 }
 
+test "the help's two pages give the advice about crests and every key, whole in any window" {
+  var player = Player.new(1, each((60, 16), (61, 17), (80, 24), (113, 31)))
+  first = player.press("?")
+  second = player.press("\t")
+  for page in [first, second] {
+    expect page.contains("LIGHTNING") and page.contains("q: quit") and not page.contains("…")
+  }
+
+  expect first.words().list().join(" ").contains("behind a crest, aim at the next ridge out.")
+  for words in [
+    "Enter flags",
+    "1 to 4 pencil",
+    "n begins the morning",
+    "Arrows or h j k l",
+    "Tab and Shift-Tab",
+    "p pencils",
+    "w notes",
+    "1, 2, 3 sends",
+    "← → or h l seek",
+    "n begins the next",
+    "b or Esc",
+    "↑ ↓",
+    "Space pauses",
+    "f hurries",
+    "q quits",
+    "Esc closes it.",
+  ] {
+    expect second.words().list().join(" ").contains(words)
+  }
+
+  expect player.press("\t") == first
+  expect player.press("\t\r").contains("Night 1") and player.press("?") == first
+}
+
 test "a flag stays on its strike through the morning, and is gone the next night" {
   var player = Player.new(1)
   expect not player.press("\r").contains("!")
