@@ -127,7 +127,7 @@ test "the arrows, or j and k, scroll the book both ways" {
   (onward, back) = each((down, up), ("j", "k"))
   var player = Player.new(9, Window.smallest.size)
   player.game = dawn_of_round(9, 4)
-  player.game.is_reading_help = false
+  player.game.help = none
   top = player.press("b")
   expect player.press(onward).lines()[1].first_bytes(20).trim()
     == top.lines()[2].first_bytes(20).trim()

@@ -1,7 +1,7 @@
 // The two pages that open the game, and that ? brings back. Each fits the smallest window.
-import bytes { Bytes, encode_to, try_decode }
 import random
 import extra/term_ui as ui
+import ./game { HelpPage }
 import ./land { Land }
 import ./palette { Palette }
 import ./panels
@@ -49,19 +49,12 @@ fn land_from(seed: Int) -> Land {
   Land.new(edit rng)
 }
 
-type Page { has_keys: Bool = false }
+pub fn show(page: HelpPage) {
+  (paragraphs, other_page) = match page {
+    :advice => (advice[..], "every key")
+    :keys => (keys[..], "back")
+  }
 
-Page is Bytes { is_saved = false }
-
-// The page is forgotten once the help is closed, so it always opens on the first.
-pub fn show() {
-  ui.with_state("help", "page", Page {}, try_decode<Page>, encode_to<Page>, (edit page) => {
-    if ui.is_pressed(:tab) { page.has_keys = not page.has_keys }
-    if page.has_keys { show_page(keys, "back") } else { show_page(advice, "every key") }
-  })
-}
-
-fn show_page(paragraphs: [(Str, Str)], other_page: Str) {
   ui.canvas((edit frame) => {
     if frame.rows < 5 { return }
     var picture = Picture.new(frame.columns, frame.rows, Palette.is_coarse())

@@ -34,7 +34,7 @@ test "whatever is pencilled, the corrections agree with the replay's own list of
 ) {
   var player = Player.new(seed, Window.smallest.size)
   player.game = dawn_of_round(seed, 4)
-  player.game.is_reading_help = false
+  player.game.help = none
   spots = player.morning().strikes.map(strike => strike.spot).sorted_by(spot => spot.bearing)
   player.game.aim(-240, 0)
   for guess in guesses {
@@ -100,7 +100,7 @@ test "a trip may put out two trees, and a miss names just one of them" {
 test "in the smallest window, scrolling reaches all of a fourth round, and the next night is blank" {
   var player = Player.new(9, Window.smallest.size)
   player.game = dawn_of_round(9, 4)
-  player.game.is_reading_help = false
+  player.game.help = none
 
   // Cedar Ridge is the nearest, so this is as many trips as a morning has room for.
   for _ in 0..4 {

@@ -10,6 +10,8 @@ import ./storm { Storm, StrikeCount, bearings }
 
 pub type Phase = night(Land, Storm) | morning(Morning) | replay(Replay)
 
+pub type HelpPage = advice | keys
+
 // Why a key did nothing.
 pub type Refusal = still_out(Scout) | no_strike
 
@@ -26,7 +28,7 @@ pub type Game {
   pub readonly refused: Refusal? = none,
   // What the player has written about this round's strikes.
   pub readonly book: Logbook = Logbook.new(),
-  pub is_reading_help: Bool = true,
+  pub help: HelpPage? = :advice,
   pub is_reading_book: Bool = false,
   pub is_paused: Bool = false,
   pub is_fast: Bool = false,
@@ -159,11 +161,7 @@ spec fn Game.has_only_written(self, earlier: Game) -> Bool {
 
 // Reading changes nothing but what's open.
 pub spec fn Game.has_only_read(self, earlier: Game) -> Bool {
-  identical(self, Game {
-    ..earlier,
-    is_reading_help: @is_reading_help,
-    is_reading_book: @is_reading_book,
-  })
+  identical(self, Game { ..earlier, help: @help, is_reading_book: @is_reading_book })
 }
 
 // The strike that's written against at night.

@@ -13,7 +13,7 @@ pub data Player { game: Game, session: ui.Session }
 
 pub fn Player.new(seed: u32, size: (Int, Int) = (80, 24)) -> Player {
   var player = Player { game: Game.new(seed), session: ui.Session.new(size) }
-  player.game.is_reading_help = false
+  player.game.help = none
   player
 }
 

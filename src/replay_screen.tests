@@ -14,7 +14,7 @@ import ./screens { Screen, Window, slope }
 fn replay_at(seed: u32, window: Window, at: Tick) -> Player {
   var player = Player.new(seed, window.size)
   player.game = dawn_of_round(seed, 4)
-  player.game.is_reading_help = false
+  player.game.help = none
   root = player.morning().fires[1].root
   player.game.aim(root.bearing - 120, Int(root.ridge()) - 1)
   _ = player.press("2")

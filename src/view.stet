@@ -43,15 +43,19 @@ fn play(edit game: Game) {
   // Nothing happens in the game while the book is open.
   claim if game.is_reading_book { game.has_only_read(old game) }
 
-  if game.is_reading_help {
-    if ui.is_pressed(:enter) or ui.is_pressed(:escape) or ui.is_pressed(:char('?')) {
-      game.is_reading_help = false
+  if game.help is some(page) {
+    if ui.is_pressed(:tab) {
+      game.help = if page is :advice { :keys } else { :advice }
     }
 
-    return briefing.show()
+    if ui.is_pressed(:enter) or ui.is_pressed(:escape) or ui.is_pressed(:char('?')) {
+      game.help = none
+    }
+
+    return briefing.show(page)
   }
 
-  if ui.is_pressed(:char('?')) { game.is_reading_help = true }
+  if ui.is_pressed(:char('?')) { game.help = :advice }
   if ui.is_pressed(:char('b')) { game.is_reading_book = not game.is_reading_book }
   if game.is_reading_book {
     if ui.is_pressed(:escape) { game.is_reading_book = false }

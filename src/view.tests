@@ -256,7 +256,7 @@ test "no words are cut off in any window that the game accepts" (
 
   // A fourth round has the most trees. Two scouts go to one, and the third to another ridge.
   player.game = game.dawn_of_round(seed, 4)
-  player.game.is_reading_help = false
+  player.game.help = none
   _ = player.skip(leaves)
   root = player.morning().fires[0].root
   player.aim_at(root)
