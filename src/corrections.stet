@@ -66,15 +66,18 @@ pub type Miss = too_late | already_out | wrong_ridge | wide
 // Ten degrees.
 const wide_reach = 20
 
+spec fn gap(trip: Trip, story: Story) -> Int {
+  max(story.fire.root.bearing - trip.target.bearing, trip.target.bearing - story.fire.root.bearing)
+}
+
 // How a trip missed a tree that it didn't put out, or none if it was nowhere near.
 fn miss(trip: Trip, story: Story) -> Miss? {
-  spec root = story.fire.root
-  spec gap = (root.bearing - trip.target.bearing).abs()
-  spec is_on_ridge = root.depth / 8 == Int(trip.target.ridge)
-  claim (result == Miss.too_late) == (is_on_ridge and gap <= 6 and story.rescue is none)
-  claim (result == Miss.already_out) == (is_on_ridge and gap <= 6 and story.rescue is not none)
-  claim (result == Miss.wrong_ridge) == (not is_on_ridge and gap <= 6)
-  claim (result == Miss.wide) == (is_on_ridge and 6 < gap <= 20)
+  spec off = gap(trip, story)
+  spec is_on_ridge = story.fire.root.depth / 8 == Int(trip.target.ridge)
+  claim (result == Miss.too_late) == (is_on_ridge and off <= 6 and story.rescue is none)
+  claim (result == Miss.already_out) == (is_on_ridge and off <= 6 and story.rescue is not none)
+  claim (result == Miss.wrong_ridge) == (not is_on_ridge and off <= 6)
+  claim (result == Miss.wide) == (is_on_ridge and 6 < off <= 20)
 
   if trip.target.covers(story.fire.root) {
     return if story.rescue is none { :too_late } else { :already_out }
@@ -103,9 +106,12 @@ pub fn of_trip(replay: Replay, trip: Trip) -> Outcome {
     every tree in trees {
       1 <= tree <= stories.size and stories[tree - 1].rescue == trip
     }
-      and every index in 0..stories.size {
-        if stories[index].rescue == trip { trees.has(index + 1) }
-      }
+  }
+
+  claim if result is :put_out(trees) {
+    every index in 0..stories.size {
+      if stories[index].rescue == trip { trees.has(index + 1) }
+    }
   }
 
   // It's the first kind of miss that fits, and of those the nearest tree, and then the lowest
@@ -115,8 +121,8 @@ pub fn of_trip(replay: Replay, trip: Trip) -> Outcome {
       and miss(trip, stories[tree - 1]) == how
       and every index in 0..stories.size {
         if miss(trip, stories[index]) is some(other) {
-          (Int(how), turn(trip, stories[tree - 1]), tree)
-            <= (Int(other), turn(trip, stories[index]), index + 1)
+          (Int(how), gap(trip, stories[tree - 1]), tree)
+            <= (Int(other), gap(trip, stories[index]), index + 1)
         }
       }
   }
@@ -125,7 +131,7 @@ pub fn of_trip(replay: Replay, trip: Trip) -> Outcome {
     every story in stories { miss(trip, story) is none }
   }
 
-  // No scout is blamed for a fire that they reached in time.
+  // No scout is blamed for a fire that they reached in time, or loses the credit to a later one.
   claim if replay.morning.crew.trips.has(trip) and result is :missed(:too_late, tree) {
     stories[tree - 1].fire.runs_at <= trip.arrives()
   }
