@@ -1,6 +1,6 @@
 // Rules 10 and 11 on the screen: what the open book lists, and what waits while it's open.
 import ./clock { noon, time_text }
-import ./game { dawn_of_round, wake_to }
+import ./game { Game, dawn_of_round, skip_night, wake_to }
 import ./morning { with_other_truth }
 import ./players {
   Player, after_busy_morning, after_pencilled_night, at_dawn, back_tab, down, left, right, up,
@@ -188,4 +188,48 @@ test "until a scout arrives, other ridges and other fires give the same book and
   })
 
   expect seen[0] == seen[1]
+}
+
+type Jotting = key(u8) | idle(u8)
+
+test "a player who writes and reads all round has the same storms, fires and trips as one who doesn't" (
+  seed: u32,
+  jottings: [List<Jotting>; 3],
+) {
+  var writer = Player.new(seed, Window.smallest.size), idler = Game.new(seed)
+
+  // These are for the night, the morning and the replay. The book is read with keys that would
+  // send scouts or move on if it were closed.
+  reading = "b\r123n" + down + "b"
+  keys: List<List<Text>> = [
+    ["1", "2", "3", "4", "\r", reading],
+    ["p", "w", "4", "\t", back_tab, up, left, reading],
+    ["p", "w", "1", reading],
+  ]
+
+  for part, steps in jottings {
+    for step in steps.first_items(15) {
+      match step {
+        :key(choice) => _ = writer.press(keys[part][choice % keys[part].size])
+        :idle(ticks) => for _ in 0..ticks / 6 {
+          writer.game.advance()
+          idler.advance()
+        }
+      }
+
+      expect writer.game.phase == idler.phase
+    }
+
+    move_on(edit writer.game)
+    move_on(edit idler)
+    expect writer.game.phase == idler.phase
+  }
+}
+
+fn move_on(edit season: Game) {
+  match season.phase {
+    :night(_, _) => skip_night(edit season)
+    :morning(_) => while season.phase is :morning(_) { season.advance() }
+    :replay(_) => season.next_round()
+  }
 }

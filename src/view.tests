@@ -281,7 +281,7 @@ test "whatever else the player does, the night only ends at an n while the scree
   var player = Player.new(seed, (least_columns, least_rows))
   while player.logged() < 13 { player.game.advance() }
   _ = player.skip(late)
-  keys = ["n", "\r", " ", "f", "?", "\t", "1", "\x1b", left]
+  keys = ["n", "\r", " ", "f", "?", "\t", "1", "\x1b", left, "b"]
   for move in moves.first_items(20) {
     is_offered = player.look().contains("The storm has passed.")
     match move {

@@ -30,13 +30,17 @@ fn main() {
   terminal.add("\rf".bytes)
   wait_for(terminal, edit screen, "13 strikes")
   wait_for(terminal, edit screen, "The storm has passed.")
-  terminal.add("n".bytes)
+  terminal.add("1n".bytes)
   wait_for(terminal, edit screen, "Morning 1")
-  terminal.add(" 11".bytes)
+  terminal.add(" \twb".bytes)
+  wait_for(terminal, edit screen, "wisps 06:")
+  terminal.add("b11".bytes)
   wait_for(terminal, edit screen, "Ada isn't back until")
   terminal.add(" f".bytes)
   wait_for(terminal, edit screen, "Three days later")
-  terminal.add("n".bytes)
+  terminal.add("b".bytes)
+  wait_for(terminal, edit screen, " of 1 ridges right")
+  terminal.add("bn".bytes)
   wait_for(terminal, edit screen, "Night 2")
   terminal.add("q".bytes)
 
