@@ -131,7 +131,10 @@ test "the arrows, or j and k, scroll the book both ways" {
   top = player.press("b")
   expect player.press(onward).lines()[1].first_bytes(20).trim()
     == top.lines()[2].first_bytes(20).trim()
-  expect player.press(onward.repeat(40) + back.repeat(40)) == top
+
+  // Presses past the end aren't saved up.
+  bottom = player.press(onward.repeat(40))
+  expect player.press(back) != bottom and player.press(back.repeat(40)) == top
 }
 
 test "the night, the morning and the replay offer b at any width" {

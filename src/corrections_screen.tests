@@ -79,6 +79,18 @@ test "the replay's book says what became of each trip" {
     ].join(" ")
 }
 
+// A scroll bar takes a column, which may move a trip's words down a row and so lengthen the book.
+test "the book has the same words in every window, whether or not it has to scroll" {
+  var player = after_busy_morning(noon, Window.usual.size)
+  book = player.read_book()
+  for columns in 60..=80 {
+    for rows in 16..=34 {
+      player.session.resize((columns, rows))
+      expect player.read_book().join(" ") == book.join(" ")
+    }
+  }
+}
+
 test "a trip may put out two trees, and a miss names just one of them" {
   var player = at_dawn(12)
   player.send(:ada, 307, 2, :cedar)
