@@ -20,6 +20,9 @@ None.
     gives away a ridge or a fire.
 11. Writing in the book or reading it never sends a scout, or changes the storm or the fires.
 12. The replay's corrections are true.
+13. A scout who puts nothing out is back 20 minutes sooner than one who puts out a tree on the same
+    ridge.
+14. No time that I'm given for a scout is too early.
 
 ## Other rules
 - A storm has 13 strikes and leaves 2 or 3 fires in the first round, rising to 16 strikes and 4 or 5
@@ -36,8 +39,13 @@ None.
 - Every column between the sight's brackets is searched. The search may also reach under a bracket.
 - Scouts can be sent while the game is paused. They can't be called back or sent on elsewhere.
 - The times at which a scout is due and back are rounded up to the minute, so they're never late.
-- A scout finds a tree in the search area even if it isn't smoking just then, and takes as long
-  whatever is found. One who arrives at the moment that a fire runs is too late.
+- A scout finds a tree in the search area even if it isn't smoking just then. One who arrives at the
+  moment that a fire runs is too late. Of two who arrive together, the one sent first puts it out.
+- A scout stays for 35 minutes after putting out one tree or more, and otherwise for 15. Their
+  initial leaves the ridge when they turn for home, in the morning and in the replay.
+- Until a scout arrives, "back" and "isn't back until" allow for the 35 minutes, whatever is there.
+  A shorter time would give away that there's nothing to put out (rule 8), or else might be too early
+  (rule 14). If nobody is ready, Enter names the scout who's due back first by the times given.
 - The morning always lasts until noon, so that its end doesn't give away that every fire is out.
 - A tree is first visible when one puff of its smoke is in sight, pale or black and however faint, up
   to and including noon. So that time may be after it ran, and its timeline then has no `~`. "Never
