@@ -114,17 +114,19 @@ test "in the smallest window, scrolling reaches all of a fourth round, and the n
   player.game = dawn_of_round(9, 4)
   player.game.help = none
 
-  // Cedar Ridge is the nearest, so this is as many trips as a morning has room for.
-  for _ in 0..4 {
+  // Cedar Ridge is the nearest, so this is as many trips as a morning has room for. They start just
+  // past its one fire, at 300°, which would keep a scout for longer.
+  _ = player.press("\t".repeat(4))
+  for _ in 0..5 {
     _ = player.press(down.repeat(3) + "\tpw1\tw2\tw3")
-    _ = player.skip(min(190, noon - 1 - player.morning().now))
+    _ = player.skip(min(150, noon - 1 - player.morning().now))
   }
 
   for ticks in [0, 1] {
     expect player.skip(ticks).contains(if ticks == 0 { "Morning 4" } else { "Three days later" })
     expect player.read_strikes().size == 16
     trips = player.read_trips()
-    for time in ["06:00", "07:35", "09:10", "10:45"] {
+    for time in ["06:00", "07:15", "08:30", "09:45", "11:00"] {
       for scout in Scout.all { expect trips.count("{time} {scout.title} ") == 1 }
     }
   }

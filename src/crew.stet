@@ -11,8 +11,9 @@ pub table Scout | title: Str {
 // A scout searches one ridge, valley and all, for this many bearings to either side.
 pub const search_width = 6
 
-// The ticks that a scout spends there, whatever is found.
-const search_time = 70
+// The ticks that a scout spends there, with something to put out and with nothing.
+const long_stay = 70
+const short_stay = 30
 
 pub data Target { bearing: Bearing, ridge: Ridge }
 
@@ -31,17 +32,26 @@ pub table walk_time(ridge: Ridge) -> Int {
   :divide   => 130
 }
 
-pub data Trip { scout: Scout, target: Target, leaves: Tick }
+// `puts_out` is whether the scout will put out a tree. The lookout mustn't learn that until they
+// arrive.
+pub data Trip { scout: Scout, target: Target, leaves: Tick, puts_out: Bool }
 
 pub fn Trip.arrives(self) -> Int { @leaves + walk_time(@target.ridge) }
 
-pub fn Trip.turns_back(self) -> Int { @arrives() + search_time }
+pub fn Trip.turns_back(self) -> Int {
+  @arrives() + if @puts_out { long_stay } else { short_stay }
+}
 
 pub fn Trip.returns(self) -> Int {
   claim @leaves < @arrives() < result and result - @arrives() > @arrives() - @leaves
-  claim 95 * ticks_per_minute <= result - @leaves <= 165 * ticks_per_minute
+  claim 75 * ticks_per_minute <= result - @leaves <= 165 * ticks_per_minute
 
   @turns_back() + walk_time(@target.ridge)
+}
+
+// When the lookout is told to expect the scout. Until they arrive, that allows for a fire.
+pub fn Trip.due_back(self, now: Tick) -> Int {
+  if now < @arrives() { Trip { ..self, puts_out: true }.returns() } else { @returns() }
 }
 
 pub type Crew { pub readonly trips: List<Trip> = [] }
@@ -68,12 +78,15 @@ pub fn Crew.away_on(self, scout: Scout, now: Tick) -> Trip? {
 
 pub data StillOut { trip: Trip }
 
-pub fn Crew.send(edit self, scout: Scout, target: Target, now: Tick) {
+pub fn Crew.send(edit self, scout: Scout, target: Target, now: Tick, puts_out: Bool) {
   // A scout who is back can always be sent, and a refusal changes nothing.
   claim succeeds == every trip in old @trips { trip.scout != scout or trip.returns() <= now }
-  claim if succeeds { @trips == old @trips + [Trip { scout, target, leaves: now }] }
+  claim if succeeds {
+    @trips == old @trips + [Trip { scout, target, leaves: now, puts_out }]
+  }
+
   claim if fails { @trips == old @trips }
 
   if @away_on(scout, now) is some(trip) { fail StillOut { trip } }
-  @trips.push(Trip { scout, target, leaves: now })
+  @trips.push(Trip { scout, target, leaves: now, puts_out })
 }

@@ -1,13 +1,14 @@
 const near = Target { bearing: 100, ridge: :cedar }
 
 test "a scout can go again on the tick of their return, and not before" {
+  (puts_out, back, returns) = each((true, 200, [200, 389, 390]), (false, 160, [160, 309, 310]))
   var team = Crew.new()
-  team.send(:ada, near, 10)
-  expect team.send(:ada, near, 10) fails StillOut { .. }
-  expect team.send(:ada, near, 199) fails StillOut { .. }
-  team.send(:bo, near, 199)
-  team.send(:ada, near, 200)
-  expect team.trips.map(trip => trip.returns()) == [200, 389, 390]
+  team.send(:ada, near, 10, puts_out)
+  expect team.send(:ada, near, 10, puts_out) fails StillOut { .. }
+  expect team.send(:ada, near, back - 1, puts_out) fails StillOut { .. }
+  team.send(:bo, near, back - 1, puts_out)
+  team.send(:ada, near, back, puts_out)
+  expect team.trips.map(trip => trip.returns()) == returns
 }
 
 test "a search takes in three degrees to each side, on one ridge" {

@@ -242,7 +242,9 @@ pub fn Game.aim_at_mark(edit self, is_rightward: Bool) {
 // Whether the morning's only new trip is this scout's, who leaves now for the ground in the sight.
 spec fn Game.has_sent(self, scout: Scout, was: Morning) -> Bool {
   @phase is :morning(morning)
-    and morning.crew.trips == was.crew.trips + [Trip { scout, target: @sight, leaves: was.now }]
+    and morning.crew.trips
+      == was.crew.trips
+        + [Trip { scout, target: @sight, leaves: was.now, puts_out: was.can_put_out(@sight) }]
     and @refused is none
 }
 
@@ -270,7 +272,9 @@ pub fn Game.send_anyone(edit self) {
   }
 
   :morning(morning) = @phase else return
-  soonest = Scout.all.min_by(scout => morning.crew.away_on(scout, morning.now)?.returns() else 0)
+  soonest = Scout.all.min_by(
+    scout => morning.crew.away_on(scout, morning.now)?.due_back(morning.now) else 0
+  )
   @send(soonest else panic("there are scouts"))
 }
 

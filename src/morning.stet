@@ -1,7 +1,7 @@
 // The morning after one storm, from dawn until noon.
 import random { Rng }
 import ./clock { Tick, noon }
-import ./crew { Crew, Scout, Target, Trip }
+import ./crew { Crew, Scout, Target, Trip, walk_time }
 import ./fires { Fire }
 import ./land { Land }
 import ./storm { Storm, Strike }
@@ -71,12 +71,21 @@ pub fn Morning.is_over(self) -> Bool { @now == noon }
 pub fn Morning.send(edit self, scout: Scout, target: Target) {
   claim succeeds == every trip in old @crew.trips { trip.scout != scout or trip.returns() <= @now }
   claim if succeeds {
-    @crew.trips == old @crew.trips + [Trip { scout, target, leaves: @now }]
+    @crew.trips
+      == old @crew.trips
+        + [Trip { scout, target, leaves: @now, puts_out: (old self).can_put_out(target) }]
   }
 
   claim if fails { self == old self }
 
-  @crew.send(scout, target, @now)
+  @crew.send(scout, target, @now, @can_put_out(target))
+}
+
+// Whether a scout who leaves now will put out a tree there. That's already settled, since everyone
+// takes as long to walk to it, and so nobody who leaves later can get there first.
+pub fn Morning.can_put_out(self, target: Target) -> Bool {
+  arrives = @now + walk_time(target.ridge)
+  @fires.any(fire => target.covers(fire.root) and arrives < fire.runs_at and @rescue(fire) is none)
 }
 
 // Returns the trip that puts this fire out, of those that have left so far.

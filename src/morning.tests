@@ -33,7 +33,7 @@ const on_the_fire = Target { bearing: 120, ridge: :cedar }
 fn Morning.send_at(edit self, now: Tick, scout: Scout, target: Target) -> Finding {
   while @now < now { @advance() }
   @send(scout, target)
-  @finding(Trip { scout, target, leaves: now })
+  @finding(@crew.trips.last() else panic("a scout has just left"))
 }
 
 test "a scout who comes in time puts the fire out, and its smoke stops" {

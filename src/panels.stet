@@ -90,7 +90,10 @@ fn tally(entry: Entry) -> Text {
 pub fn sight_line(morning: Morning, sight: Target, last_wisp: Tick?, refused: Refusal?) {
   if refused is some(:no_strike) { return ui.label(" No strike within 3°.", style: bad) }
   if refused is some(:still_out(scout)) and morning.crew.away_on(scout, morning.now) is some(trip) {
-    return ui.label(" {scout.title} isn't back until {due_text(trip.returns())}.", style: bad)
+    return ui.label(
+      " {scout.title} isn't back until {due_text(trip.due_back(morning.now))}.",
+      style: bad,
+    )
   }
 
   minutes = walk_time(sight.ridge) / ticks_per_minute
@@ -105,7 +108,7 @@ pub fn sight_line(morning: Morning, sight: Target, last_wisp: Tick?, refused: Re
 pub fn scout_line(morning: Morning, scout: Scout) {
   latest = morning.crew.trips.last_where(trip => trip.scout == scout)
   away = morning.crew.away_on(scout, morning.now)
-  status = if away is some(trip) { "back {due_text(trip.returns())}" } else { "ready" }
+  status = if away is some(trip) { "back {due_text(trip.due_back(morning.now))}" } else { "ready" }
   ui.row(() => {
     ui.label(
       " {Int(scout) + 1} {scout.title.pad_end(5)} {status.pad_end(12)}",

@@ -64,7 +64,13 @@ test "a story goes from hidden to showing, and then is out or running" {
   expect [49, 50, 399, 400].map(at => missed.state(at))
     == [State.hidden, :showing, :showing, :running]
 
-  trip = Trip { scout: :bo, target: Target { bearing: 9, ridge: :cedar }, leaves: 100 }
+  trip = Trip {
+    scout: :bo,
+    target: Target { bearing: 9, ridge: :cedar },
+    leaves: 100,
+    puts_out: true,
+  }
+
   caught = Story { ..missed, rescue: trip }
   expect [159, 160, 400].map(at => caught.state(at)) == [State.showing, :out, :out]
 }

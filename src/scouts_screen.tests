@@ -1,17 +1,44 @@
-// Rules 4 and 6 on the screen: the keys, the sight, and what the scouts' lines say.
+// Rules 4, 6, 13 and 14 on the screen: the keys, the sight, and what the scouts' lines say.
 import ./clock { Tick, noon, time_text }
 import ./crew { Scout }
+import ./fires { Fire }
 import ./game { wake_to }
-import ./land { Ridge }
-import ./morning { one_fire }
+import ./land { Ridge, Spot }
+import ./morning { Morning, one_fire, with_fires }
 import ./players { at_dawn, down, up }
 import ./screens { Window }
 
 type Order = send(Scout) | send_anyone | aim(Ridge) | wait(u8) | wait_for_next(Early)
 type Early = Int where 0 <= it <= 1
 
-// The ticks of a whole trip to each ridge, as README.md gives them.
+// The ticks of the walk to each ridge, and of a whole trip that puts out a tree and one that
+// doesn't, as README.md gives them.
+const walk_ticks = [60, 80, 100, 130]
 const trip_ticks = [190, 230, 270, 330]
+const short_trip_ticks = [150, 190, 230, 290]
+
+// When the tree at 270° on each ridge runs, if there is one.
+type Trees = [Late?; 4]
+type Late = Int where 400 <= it <= 640
+
+fn morning_with(trees: Trees) -> Morning {
+  with_fires(Ridge.all.filter_map(ridge => trees[Int(ridge)].map(runs_at => Fire {
+    root: Spot { bearing: 120, depth: 8 * Int(ridge) + 3 },
+    wakes_at: 0,
+    breath: 30,
+    rest: 20,
+    runs_at,
+  })))
+}
+
+// A scout's latest trip. `latest` is when they'd be back after putting out a tree.
+data Errand { arrives: Int = 0, back: Int = 0, latest: Int = 0 }
+
+fn Errand.due(self, now: Int) -> Int {
+  if now < @arrives { @latest } else { @back }
+}
+
+fn Errand.due_text(self, now: Int) -> Text { time_text(@due(now).round_up(2)) }
 
 // The time that follows these words, if the line has them.
 fn time_after(line: Str, words: Str) -> Text? {
@@ -19,10 +46,12 @@ fn time_after(line: Str, words: Str) -> Text? {
 }
 
 test "the keys send just the scouts who are back, and the screen says who they are" (
+  trees: Trees,
   orders: List<Order>,
 ) {
   var player = at_dawn(1, Window.smallest.size), now = 0, ridge = Ridge.tamarack
-  var back_at = [0, 0, 0], sent = List<(Scout, Ridge, Tick)>()
+  var errands = [Errand {}; 3], sent = List<(Scout, Ridge, Tick)>(), smoldering = trees
+  wake_to(edit player.game, morning_with(trees))
   for order in orders.first_items(20) {
     var chosen: Scout? = none, ticks = 0
     match order {
@@ -32,20 +61,31 @@ test "the keys send just the scouts who are back, and the screen says who they a
       }
       :send_anyone => {
         _ = player.press("\r")
-        chosen = Scout.all.first_where(scout => back_at[Int(scout)] <= now)
+        chosen = Scout.all.min_by(scout => max(errands[Int(scout)].due(now), now))
       }
       :aim(next) => {
         _ = player.press(down.repeat(3) + up.repeat(Int(next)))
         ridge = next
       }
       :wait(count) => ticks = count
-      :wait_for_next(early) =>
-        ticks = (back_at.filter(at => at > now).min() else now + 1) - now - early
+      :wait_for_next(early) => ticks =
+        (errands.map(errand => errand.back).filter(at => at > now).min() else now + 1) - now - early
     }
 
-    if chosen is some(scout) and back_at[Int(scout)] <= now {
-      back_at[Int(scout)] = now + trip_ticks[Int(ridge)]
+    if chosen is some(scout) and errands[Int(scout)].back <= now {
+      arrives = now + walk_ticks[Int(ridge)]
+      is_in_time = smoldering[Int(ridge)].take() is some(runs_at) and arrives < runs_at
+      length = (if is_in_time { trip_ticks } else { short_trip_ticks })[Int(ridge)]
+      errands[Int(scout)] = Errand {
+        arrives,
+        back: now + length,
+        latest: now + trip_ticks[Int(ridge)],
+      }
+
       sent.push((scout, ridge, now))
+    } else if chosen is some(scout) {
+      expect player.screen().below[1]
+        == " {scout.title} isn't back until {errands[Int(scout)].due_text(now)}."
     }
 
     ticks = min(ticks, noon - 1 - now)
@@ -58,8 +98,9 @@ test "the keys send just the scouts who are back, and the screen says who they a
     expect lines[1].contains("isn't back")
       or lines[1].ends_with("{ridge.title}, a {[30, 40, 50, 65][Int(ridge)]} minute walk")
     for scout in Scout.all {
-      line = lines[2 + Int(scout)]
-      expect line.contains(scout.title) and line.contains("ready") == (back_at[Int(scout)] <= now)
+      (line, errand) = (lines[2 + Int(scout)], errands[Int(scout)])
+      expect line.contains(scout.title) and line.contains("ready") == (errand.back <= now)
+      if now < errand.back { expect time_after(line, "  back ") == errand.due_text(now) }
     }
 
     // Nobody is kept waiting for a time that the clock already shows.
@@ -72,12 +113,14 @@ test "the keys send just the scouts who are back, and the screen says who they a
 }
 
 test "a scout who left on the half minute is there, and back, by the times that the screen gave" {
+  (tree, ticks, time, due) = each((some(400), 229, "07:55", "07:56"), (none, 189, "07:35", "07:36"))
   var player = at_dawn(1)
+  wake_to(edit player.game, morning_with([none, tree, none, none]))
   _ = player.skip(1)
   expect player.press("2").contains("Bo    back 07:56  Due at 270° on Tamarack Ridge by 06:41")
-  _ = player.skip(229)
+  _ = player.skip(ticks)
   screen = player.press("2")
-  expect screen.contains("07:55") and screen.contains("Bo isn't back until 07:56.")
+  expect screen.contains(time) and screen.contains("Bo isn't back until {due}.")
   expect player.skip(1).contains("Bo    ready")
 }
 

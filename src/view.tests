@@ -75,9 +75,10 @@ test "a scout who is out refuses, until the time that the screen gave" {
   expect player.press(up + "\r\r\r").contains("Bo isn't back until 07:55.")
   expect player.morning().crew.trips.map(trip => trip.scout) == [Scout.bo, :ada, :cruz]
 
-  expect player.skip(229).contains("Bo isn't back")
+  // Bo finds no fire, and so turns for home early.
+  expect player.skip(189).contains("Bo isn't back until 07:35.")
   expect player.skip(1).contains("Bo    ready")
-  expect player.press("\r").contains("Bo    back 10:10")
+  expect player.press("\r").contains("Bo    back 09:50")
 }
 
 test "a scout reports a fire on arriving, and not before" {
