@@ -1,5 +1,5 @@
-// How long a scout stays on a ridge, and what the lookout is told of it. These are the owner's
-// cases, played by keys at 80 by 24.
+// How long a scout stays on a ridge, and what the lookout is told of it. The first seven tests are
+// the owner's cases.
 import ./clock { noon }
 import ./players { Player, at_dawn }
 
@@ -90,4 +90,31 @@ test "the time that's saved can catch a fire" {
   screen = player.skip(noon)
   expect screen.contains("1 of 3 caught")
   expect screen.lines().any(line => line.starts_with(" 2 ") and line.contains("Ada got it 09:30"))
+}
+
+// Tamarack Ridge has a fire at 277°, and none at 307°.
+test "until a scout arrives, their time doesn't give away whether there's a fire" {
+  (degrees, due) = each((277, "07:55"), (307, "07:35"))
+  var player = at_dawn(9)
+  player.send(:ada, degrees, 0, :tamarack)
+  for _ in 0..tick(6, 40) {
+    screen = player.press("1")
+    expect screen.contains("Ada   back 07:55") and screen.contains("Ada isn't back until 07:55.")
+    player.game.advance()
+  }
+
+  screen = player.look()
+  expect screen.contains("Ada   back {due}") and screen.contains("Ada isn't back until {due}.")
+}
+
+test "Enter doesn't give away that a scout who is still walking will be back first" {
+  var player = at_dawn(9)
+  player.send(:ada, 277, 0, :tamarack)
+  player.send(:bo, 217, 0, :divide)
+  _ = player.skip_to(6, 30)
+  player.send(:cruz, 307, 0, :cedar)
+  expect player.skip(59).contains("Cruz  back 08:05")
+  expect player.press("\r").contains("Ada isn't back until 07:55.")
+  _ = player.skip(1)
+  expect player.press("\r").contains("Cruz isn't back until 07:45.")
 }
