@@ -39,19 +39,40 @@ pub data Trip { scout: Scout, target: Target, leaves: Tick, puts_out: Bool }
 pub fn Trip.arrives(self) -> Int { @leaves + walk_time(@target.ridge) }
 
 pub fn Trip.turns_back(self) -> Int {
+  claim result - @arrives() == (if @puts_out { 35 } else { 15 }) * ticks_per_minute
+
   @arrives() + if @puts_out { long_stay } else { short_stay }
 }
 
 pub fn Trip.returns(self) -> Int {
   claim @leaves < @arrives() < result and result - @arrives() > @arrives() - @leaves
   claim 75 * ticks_per_minute <= result - @leaves <= 165 * ticks_per_minute
+  claim result - @turns_back() == @arrives() - @leaves
 
   @turns_back() + walk_time(@target.ridge)
 }
 
+pub proof fn saves_twenty_minutes(idle: Trip, busy: Trip) {
+  require idle.target.ridge == busy.target.ridge and busy.puts_out and not idle.puts_out
+
+  claim idle.returns() - idle.leaves == busy.returns() - busy.leaves - 20 * ticks_per_minute
+}
+
 // When the lookout is told to expect the scout. Until they arrive, that allows for a fire.
 pub fn Trip.due_back(self, now: Tick) -> Int {
+  // It's never too early, and it's exact once the scout has reported.
+  claim result >= @returns()
+  claim if now >= @arrives() { result == @returns() }
+
   if now < @arrives() { Trip { ..self, puts_out: true }.returns() } else { @returns() }
+}
+
+// Until a scout arrives, their time says nothing of what they'll find.
+pub proof fn due_back_gives_nothing_away(one: Trip, other: Trip, now: Tick) {
+  require one.target.ridge == other.target.ridge and one.leaves == other.leaves
+  require now < one.arrives()
+
+  claim one.due_back(now) == other.due_back(now)
 }
 
 pub type Crew { pub readonly trips: List<Trip> = [] }

@@ -271,6 +271,16 @@ pub fn Game.send_anyone(edit self) {
     any scout: Scout { @has_sent(scout, was) }
   }
 
+  claim if old @phase is :morning(was)
+      and every scout: Scout { not was.crew.is_back(scout, was.now) } {
+    @refused is some(:still_out(named))
+      and was.crew.away_on(named, was.now) is some(first)
+      and every scout: Scout {
+        was.crew.away_on(scout, was.now) is some(trip)
+          and first.due_back(was.now) <= trip.due_back(was.now)
+      }
+  }
+
   :morning(morning) = @phase else return
   soonest = Scout.all.min_by(
     scout => morning.crew.away_on(scout, morning.now)?.due_back(morning.now) else 0

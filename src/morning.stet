@@ -28,7 +28,28 @@ pub type Morning {
   // Mist rises from the hollows of this land.
   claim every wisp in @mist { wisp.kind is :mist and @land.is_hollow(wisp.root) }
 
+  // The trips are in the order that they left.
+  claim every trip in @crew.trips { trip.leaves <= @now }
+  claim every later in 0..@crew.trips.size {
+    every earlier in 0..later { @crew.trips[earlier].leaves <= @crew.trips[later].leaves }
+  }
+
+  // A scout stays longer just when they're the first to reach a tree before it runs.
+  claim every index, trip in @crew.trips {
+    trip.puts_out == any fire in @fires { is_first(@crew.trips, index, fire) }
+  }
+
   claim every method { @follows(old self) }
+
+spec fn is_in_time(trip: Trip, fire: Fire) -> Bool {
+  trip.target.covers(fire.root) and trip.arrives() < fire.runs_at
+}
+
+spec fn is_first(trips: [Trip], index: Int, fire: Fire) -> Bool {
+  0 <= index < trips.size
+    and is_in_time(trips[index], fire)
+    and every earlier in 0..index { not is_in_time(trips[earlier], fire) }
+}
 
 // Whether this is the same morning as `earlier`, with only more time gone and more scouts sent.
 pub spec fn Morning.follows(self, earlier: Morning) -> Bool {
@@ -103,6 +124,8 @@ pub fn Morning.rescue(self, fire: Fire) -> Trip? {
       }
   }
 
+  claim every index, trip in @crew.trips { (result == trip) == is_first(@crew.trips, index, fire) }
+
   first =
     try @crew.trips.filter(trip => trip.target.covers(fire.root)).min_by(trip => trip.arrives())
   if first.arrives() < fire.runs_at { first } else { none }
@@ -127,6 +150,7 @@ pub type Finding = put_out(Size) | too_late | already_out | nothing
 pub fn Morning.finding(self, trip: Trip) -> Finding {
   claim (result is :nothing) == every fire in @fires { not trip.target.covers(fire.root) }
   claim (result is :put_out(_)) == any fire in @fires { @rescue(fire) == trip }
+  claim if @crew.trips.has(trip) { (result is :put_out(_)) == trip.puts_out }
   claim if result is :already_out {
     every fire in @fires {
       if trip.target.covers(fire.root) { @rescue(fire) is not none }
