@@ -98,9 +98,11 @@ test "the keys send just the scouts who are back, and the screen says who they a
     expect lines[1].contains("isn't back")
       or lines[1].ends_with("{ridge.title}, a {[30, 40, 50, 65][Int(ridge)]} minute walk")
     for scout in Scout.all {
-      (line, errand) = (lines[2 + Int(scout)], errands[Int(scout)])
-      expect line.contains(scout.title) and line.contains("ready") == (errand.back <= now)
-      if now < errand.back { expect time_after(line, "  back ") == errand.due_text(now) }
+      errand = errands[Int(scout)]
+      status = if errand.back <= now { "ready" } else { "back {errand.due_text(now)}" }
+      expect lines[2 + Int(scout)].starts_with(
+        " {Int(scout) + 1} {scout.title.pad_end(5)} {status}"
+      )
     }
 
     // Nobody is kept waiting for a time that the clock already shows.
@@ -110,6 +112,14 @@ test "the keys send just the scouts who are back, and the screen says who they a
       }
     }
   }
+}
+
+test "a scout who found the tree already out isn't ready a tick early" {
+  var player = at_dawn(1, Window.smallest.size)
+  wake_to(edit player.game, morning_with([none, 400, none, none]))
+  _ = player.press("\r\r")
+  expect player.skip(189).contains("Bo    back 07:35  Already out")
+  expect player.skip(1).contains("Bo    ready       Already out")
 }
 
 test "a scout who left on the half minute is there, and back, by the times that the screen gave" {
