@@ -1,5 +1,7 @@
 // Rule 15: the screen tells each bolt's ridge, in words if the window is low.
+import ./land { Land, Ridge }
 import ./players { Player }
+import ./screens { Screen }
 
 test "a low window names the latest bolt's ridge until the storm has passed, and pencils nothing" {
   (columns, rows) = each((80, 16), (60, 16), (80, 23))
@@ -37,4 +39,44 @@ test "a low window names the ridge of a star that's drawn on another one's color
   var player = Player.new(u32(seed), (80, 16))
   player.wait_for_bolt(4)
   expect player.screen().below[4] == " That bolt struck {title}."
+}
+
+// The ridges that a player could take the bolt on this screen to have struck. They believe any
+// words, and otherwise read the picture as README.md tells them to.
+fn readings(screen: Screen, country: Land) -> List<Ridge> {
+  named = Ridge.all.filter(ridge => screen.below.has(" That bolt struck {ridge.title}."))
+  if not named.is_empty() { return named }
+
+  (column, row) = screen.find("\u{2572}┃\u{2571}✶").last() else panic("there's no bolt")
+  Ridge.all.filter(ridge => {
+    here = screen.eighths_of(country, ridge, column, row)
+    if screen.picture[row][column].glyph == '✶' { return here > 4 }
+
+    // It stops at the crest in front of this ridge.
+    ridge is not :cedar and here > 0 and screen.eighths_of(country, ridge, column, row + 1) == 0
+  })
+}
+
+type Columns = Int where 60 <= it <= 250
+type Rows = Int where 16 <= it <= 50
+
+test "in any window, the screen tells each bolt's ridge and no other" (
+  seed: u32,
+  columns: Columns,
+  rows: Rows,
+) {
+  var player = Player.new(seed)
+  :night(country, _) = copy player.game.phase else panic("a round opens at night")
+  for number in 1..=13 {
+    player.wait_for_bolt(number)
+    :night(_, night) = player.game.phase else panic("it's still night")
+    struck = night.log[number - 1].spot.ridge()
+
+    // The picture is lowest at 16 rows, and at 24 it's the lowest that has to do without words.
+    for height in [Int(rows), 16, 24] {
+      player.session.resize((columns, height))
+      expect readings(player.screen(), country) == [struck]
+      expect height < 24 or not player.look().contains("struck")
+    }
+  }
 }
