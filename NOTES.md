@@ -23,6 +23,7 @@ None.
 13. A scout who puts nothing out is back 20 minutes sooner than one who puts out a tree on the same
     ridge.
 14. No time that I'm given for a scout is too early.
+15. In any window that the game plays in, I can tell each bolt's ridge while it's on the screen.
 
 ## Other rules
 - A storm has 13 strikes and leaves 2 or 3 fires in the first round, rising to 16 strikes and 4 or 5
@@ -51,6 +52,8 @@ None.
   to and including noon. So that time may be after it ran, and its timeline then has no `~`. "Never
   visible" means that neither showed.
 - A bolt's star may be moved up or down a little, so that it stands on the ridge that was struck.
+- The line that names a bolt's ridge comes and goes with the window's height, even in the dark after
+  that bolt. It pencils nothing.
 - Without true color, a wisp that has just cleared a crest is drawn in the row above that crest.
 - A narrow window gives the scouts' reports in fewer words. Every timeline has at least 12 cells, so
   under 70 columns a tree's ending is shortened to "Ada 07:40" or "ran 10:35".

@@ -160,8 +160,10 @@ test "however the terminal stalls, it's shown every frame that a quick one is" {
 
 const offer = "The storm has passed."
 
+// A write has only the cells that changed, so the offer's words needn't all be in it.
 fn write_of_offer(writes: [List<u8>]) -> Int {
-  writes.find_where(bytes => bytes.contains(offer)) else panic("the storm didn't pass")
+  frames_of(writes).find_where(frame => frame.text().contains(offer))
+    else panic("the storm didn't pass")
 }
 
 // What the terminal shows after each write. The wait for the morning counts as one frame, since

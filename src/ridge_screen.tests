@@ -76,7 +76,7 @@ test "in any window, the screen tells each bolt's ridge and no other" (
     for height in [Int(rows), 16, 24] {
       player.session.resize((columns, height))
       expect readings(player.screen(), country) == [struck]
-      expect height < 24 or not player.look().contains("struck")
+      expect player.look().contains("struck") == (height < 24)
     }
   }
 }

@@ -19,6 +19,9 @@ import ./storm { Storm, bearings }
 const least_columns = 60
 const least_rows = 16
 
+// In a lower window, a ridge may be too thin for a bolt's end to point it out.
+const rows_to_show_ridges = 24
+
 // This runs again after every key or timer, so it changes the game only inside a handler.
 pub fn show(edit game: Game) {
   // No morning begins unless the player has asked for it.
@@ -30,7 +33,7 @@ pub fn show(edit game: Game) {
   // Time stands still while there's no room for the picture, so that no strike goes unseen.
   ui.with_size((columns, rows) => {
     if columns >= least_columns and rows >= least_rows {
-      play(edit game)
+      play(edit game, rows)
     } else {
       ui.text("Paused. Make the window at least {least_columns} by {least_rows}.")
     }
@@ -39,7 +42,7 @@ pub fn show(edit game: Game) {
   })
 }
 
-fn play(edit game: Game) {
+fn play(edit game: Game, rows: Int) {
   // Nothing happens in the game while the book is open.
   claim if game.is_reading_book { game.has_only_read(old game) }
 
@@ -73,7 +76,7 @@ fn play(edit game: Game) {
   if game.phase is :morning(_) { morning_keys(edit game) }
   if game.phase is :replay(_) { replay_keys(edit game) }
   match game.phase {
-    :night(land, storm) => night_screen(game, land, storm)
+    :night(land, storm) => night_screen(game, land, storm, rows)
     :morning(morning) => morning_screen(game, morning)
     :replay(replay) => replay_screen(game, replay)
   }
@@ -98,7 +101,7 @@ fn heading(game: Game, title: Str, detail: Str) {
 // The night and the morning have as many rows of text, so that the ridges stay where they were.
 const text_rows = 4
 
-fn night_screen(game: Game, land: Land, storm: Storm) {
+fn night_screen(game: Game, land: Land, storm: Storm, rows: Int) {
   heading(game, "Night {game.round}", storm.log.size.with_noun("strike", "strikes"))
   panels.panorama(
     storm.log,
@@ -111,6 +114,8 @@ fn night_screen(game: Game, land: Land, storm: Storm) {
     ui.label(" One that lingers orange is likelier to start a fire.")
     if storm.is_over() {
       ui.label(" The storm has passed. Press n for the morning.", style: panels.amber)
+    } else if rows < rows_to_show_ridges and storm.log.last() is some(strike) {
+      ui.label(" That bolt struck {strike.spot.ridge().title}.", style: panels.amber)
     }
   })
 
