@@ -25,8 +25,9 @@ pub type Morning {
 
   claim every fire in @fires { fire.is_fair() }
 
-  // Mist rises from the hollows of this land.
+  // Mist rises from the hollows of this land, and only smoke returns to one place.
   claim every wisp in @mist { wisp.kind is :mist and @land.is_hollow(wisp.root) }
+  claim wisps.never_comes_back(@mist)
 
   // The trips are in the order that they left.
   claim every trip in @crew.trips { trip.leaves <= @now }

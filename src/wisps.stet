@@ -203,10 +203,24 @@ pub fn in_sight(wisps: [Wisp], land: Land, wind: Wind, now: Tick) -> List<Puff> 
   puffs
 }
 
+// Whether none of these wisps starts where another has risen and stopped: on its ridge, and within
+// a degree and a half.
+pub spec fn never_comes_back(mist: [Wisp]) -> Bool {
+  every first in mist {
+    every next in mist {
+      if first.root.depth / 8 == next.root.depth / 8
+          and -3 <= first.root.bearing - next.root.bearing <= 3 {
+        next.from < first.until
+      }
+    }
+  }
+}
+
 // Returns a morning's mist. Each hollow gives up one wisp at most, at some time before the sun
 // reaches it. `share` is the part of the hollows that are damp, and those near `lures` always are.
 pub fn gather_mist(edit rng: Rng, land: Land, share: F64, lures: [Spot]) -> List<Wisp> {
   claim every wisp in result { wisp.kind is :mist and land.is_hollow(wisp.root) }
+  claim never_comes_back(result)
 
   // It starts before the sun reaches it, and rises for as long as a tree smokes at a time.
   claim every wisp in result {
