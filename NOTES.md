@@ -24,6 +24,7 @@ None.
     ridge.
 14. No time that I'm given for a scout is too early.
 15. In any window that the game plays in, I can tell each bolt's ridge while it's on the screen.
+16. Mist never comes back to where mist has risen and stopped.
 
 ## Other rules
 - A storm has 13 strikes and leaves 2 or 3 fires in the first round, rising to 16 strikes and 4 or 5
@@ -48,6 +49,9 @@ None.
   A shorter time would give away that there's nothing to put out (rule 8), or else might be too early
   (rule 14). If nobody is ready, Enter names the scout who's due back first by the times given.
 - The morning always lasts until noon, so that its end doesn't give away that every fire is out.
+- Wisps of mist from within a degree and a half on one ridge all overlap in time. One that wouldn't
+  is moved earlier or later until it just does, and those beside strikes have first choice. It's
+  left out only if no time before the sun reaches it will do, which is about one wisp in a hundred.
 - A tree is first visible when one puff of its smoke is in sight, pale or black and however faint, up
   to and including noon. So that time may be after it ran, and its timeline then has no `~`. "Never
   visible" means that neither showed.

@@ -1,3 +1,5 @@
+import ./game { dawn_of_round }
+import ./land { Ridge }
 import ./samples { dawn }
 
 test "mist is about early on, and gone by 09:40" (seed: u32) {
@@ -107,7 +109,7 @@ pub fn with_fires(lit: [Fire]) -> Morning {
 }
 
 // Two mornings with the same strikes and the same wisps. Those from this hollow are smoke in the
-// first, and mist in the second.
+// first, and mist in the second, which comes back as no real mist does so that the two match.
 pub fn twins(day: Morning, root: land.Spot, wakes_at: Tick) -> (Morning, Morning) {
   fire = Fire { root, wakes_at, breath: 30, rest: 20, runs_at: 640 }
   struck = Morning { ..day, strikes: day.strikes + [Strike { spot: root, lingers: true }] }
@@ -136,15 +138,58 @@ pub fn with_only(day: Morning, lit: [Fire]) -> Morning {
   Morning { ..day, mist: [], fires: copy lit }
 }
 
-test "every hollow beside a strike has mist, so a wisp at a mark proves nothing" (seed: u32) {
+// The hollows beside a strike that give off no mist.
+fn Morning.dry_lures(self) -> List<land.Spot> {
+  damp = Set.of(@mist.map(wisp => wisp.root))
+  @land.hollows().filter(
+    hollow => not damp.has(hollow)
+      and @strikes.any(
+        strike => strike.spot.depth == hollow.depth
+          and (strike.spot.bearing - hollow.bearing).abs() <= 4
+      )
+  )
+}
+
+// Whether mist starts in the same place as this hollow, but after the sun has reached it.
+fn Morning.has_late_mist_at(self, hollow: land.Spot) -> Bool {
+  @mist.any(wisp => {
+    wisp.root.ridge() == hollow.ridge()
+      and (wisp.root.bearing - hollow.bearing).abs() <= 3
+      and wisp.from > @land.sun_arrives(hollow)
+  })
+}
+
+test "there's mist at every hollow beside a strike, so a wisp at a mark proves nothing" (
+  seed: u32,
+) {
   day = dawn(seed)
-  damp = Set.of(day.mist.map(wisp => wisp.root))
-  for hollow in day.land.hollows() {
-    if day.strikes.any(
-      strike => strike.spot.depth == hollow.depth
-        and (strike.spot.bearing - hollow.bearing).abs() <= 4
-    ) {
-      expect damp.has(hollow)
+  expect day.dry_lures().all(hollow => day.has_late_mist_at(hollow))
+}
+
+test "a hollow beside a strike stays dry if the next strike's mist would come back to it" {
+  day = dawn(16471)
+  expect day.dry_lures() == [land.Spot { bearing: 164, depth: 29 }]
+  expect day.has_late_mist_at(day.dry_lures()[0])
+}
+
+test "keeping mist from coming back leaves two thirds of it, early and late, and all over the view" {
+  // These seeds draw this many wisps in all, before 06:30 and from 07:30 on.
+  (round, total, early, late) = each((1, 2045, 932, 528), (4, 3074, 1417, 813))
+  var mist = List<Wisp>()
+  for seed in 0..20 {
+    :morning(day) = dawn_of_round(u32(seed), round).phase else panic("it isn't morning")
+    mist.extend(day.mist)
+  }
+
+  expect 3 * mist.size >= 2 * total
+  expect 3 * mist.count(wisp => wisp.from < 60) >= 2 * early
+  expect 3 * mist.count(wisp => wisp.from >= 180) >= 2 * late
+
+  // Each quarter of each ridge has at least half of an even share.
+  for ridge in Ridge.all {
+    for quarter in 0..4 {
+      there = mist.count(wisp => wisp.root.ridge() == ridge and wisp.root.bearing / 60 == quarter)
+      expect 32 * there >= mist.size
     }
   }
 }
