@@ -1,5 +1,6 @@
 // Rule 17: one q never ends a round, and being asked about quitting changes nothing in it.
-import ./players { Player, at_dawn }
+import ./clock { noon }
+import ./players { Player, at_dawn, back_tab, down, left, right, up }
 
 const escape = "\x1b"
 
@@ -54,4 +55,66 @@ test "q quits at once from the help, the book or a window that's too small" {
   _ = player.look()
   _ = player.press("q")
   expect player.session.has_quit()
+}
+
+// Every key but y and Esc, which answer the question.
+const other_keys: List<Text> =
+  "q f\r124\twpnb?Yhjkl".char_list().map(key => "{key}") + [up, down, left, right, back_tab]
+
+type Move = key(u8) | wait | resize(Bool)
+
+fn Player.make(edit self, move: Move) -> Text {
+  match move {
+    :key(choice) => return @press(other_keys[choice % other_keys.size])
+    :wait => return @wait()
+    :resize(is_large) => @session.resize(if is_large { (80, 24) } else { (60, 16) })
+  }
+
+  @look()
+}
+
+type Start = bolt | passed_storm | morning | replay
+
+fn player_at(seed: u32, start: Start) -> Player {
+  var player = Player.new(seed, (60, 16))
+  match start {
+    :bolt => player.wait_for_bolt(2)
+    :passed_storm => while player.is_storming() { player.game.advance() }
+    :morning => player.sleep_until_morning()
+    :replay => {
+      player.sleep_until_morning()
+      _ = player.skip(noon)
+    }
+  }
+
+  player
+}
+
+// Each turn is a move that both players make, and then what one of them does after a stray q.
+test "a player who is asked about quitting, and goes on, has the same round as one who isn't" (
+  seed: u32,
+  start: Start,
+  turns: List<(Move, List<Move>)>,
+) {
+  var asked = player_at(seed, start), unasked = player_at(seed, start)
+  for (move, meanwhile) in turns.first_items(8) {
+    is_q = move is :key(choice) and other_keys[choice % other_keys.size] == "q"
+    if not is_q { expect asked.make(move) == unasked.make(move) }
+
+    // Only a round has the scale of bearings.
+    if not asked.look().contains("─┬") { continue }
+    _ = asked.press("q")
+    expect not asked.session.has_quit()
+    for idle in meanwhile.first_items(6) {
+      if idle is :resize(_) { _ = unasked.make(idle) }
+      question = asked.make(idle)
+      expect not asked.session.has_quit() and last_line(question).contains("Quit?")
+      expect question.cut_last('\n').0 == unasked.look().cut_last('\n').0
+    }
+
+    _ = asked.press(escape)
+    expect asked.game.phase == unasked.game.phase and asked.game.book == unasked.game.book
+    expect asked.frame().runs() == unasked.frame().runs() and asked.wait() == unasked.wait()
+    expect asked.session.next_timeout() == unasked.session.next_timeout()
+  }
 }
