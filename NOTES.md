@@ -25,6 +25,8 @@ None.
 14. No time that I'm given for a scout is too early.
 15. In any window that the game plays in, I can tell each bolt's ridge while it's on the screen.
 16. Mist never comes back to where mist has risen and stopped.
+17. One `q` never ends a round that I'm watching, and being asked about quitting changes nothing in
+    it.
 
 ## Other rules
 - A storm has 13 strikes and leaves 2 or 3 fires in the first round, rising to 16 strikes and 4 or 5
@@ -64,6 +66,9 @@ None.
 - The cell under a timeline's cursor, and the color of the tree's number, give its state at the
   replay's time. That goes by whole minutes, as the listed times do, so it may turn half a minute
   before the picture does. Any other cell gives the state at the end of its stretch of time.
+- If the window gets too small while the game is asking about quitting, `q` quits, and `y` and Esc do
+  nothing until the question is back on the screen. As after a pause, the beat that was interrupted
+  starts again.
 - Pause and fast time end when the night, the morning or the replay does. Seeking pauses the replay.
 - Each night starts an empty book. It can be written in while the game is paused, but not while it's
   open or in the replay. Its letters and counts stay on the scale through the replay.

@@ -30,6 +30,8 @@ pub type Game {
   pub readonly book: Logbook = Logbook.new(),
   pub help: HelpPage? = :advice,
   pub is_reading_book: Bool = false,
+  // Whether the player has been asked about quitting, and has yet to answer.
+  pub is_quitting: Bool = false,
   pub is_paused: Bool = false,
   pub is_fast: Bool = false,
 }
@@ -162,6 +164,11 @@ spec fn Game.has_only_written(self, earlier: Game) -> Bool {
 // Reading changes nothing but what's open.
 pub spec fn Game.has_only_read(self, earlier: Game) -> Bool {
   identical(self, Game { ..earlier, help: @help, is_reading_book: @is_reading_book })
+}
+
+// Being asked about quitting, or answering, changes nothing else.
+pub spec fn Game.has_only_been_asked(self, earlier: Game) -> Bool {
+  identical(self, Game { ..earlier, is_quitting: @is_quitting })
 }
 
 // The strike that's written against at night.

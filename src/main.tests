@@ -14,18 +14,19 @@ with Env = FakeEnv.new(),
   Stdout, Console = FakeStdout.new(),
   Terminal = FakeTerminal.new()
 
-test "q quits, and the terminal is put back" {
-  // If the q were lost, the program would rightly keep running.
+test "q and then y quit, and the terminal is put back" {
+  // If a key were lost, the program would rightly keep running.
   run_as_written()
   Stdin.after(1s, "\r")
   Stdin.after(2s, "q")
+  Stdin.after(3s, "y")
   expect main() == 0 and Terminal.mode is :normal
-  expect Stdout.out.contains("▲")
+  expect Stdout.out.contains("▲") and Stdout.out.contains("Quit?")
 }
 
-test "Ctrl-C isn't a success" {
+test "Ctrl-C quits at once, even from the question about quitting, and isn't a success" {
   run_as_written()
-  Stdin.after(1s, "\x03")
+  Stdin.after(1s, each("", "\r", "\rq") + "\x03")
   expect main() == 130
 }
 
@@ -51,7 +52,7 @@ fn opening(seed: Str) -> Text {
   Env.arguments = ["--seed", seed]
   start = Stdout.out.size
   Stdin.after(1s, "\r")
-  Stdin.after(1500ms, "q")
+  Stdin.after(1500ms, "qy")
   expect main() == 0
   "{Stdout.out[start..].utf8_lossy()}"
 }
@@ -95,7 +96,7 @@ fn play_remotely(
 ) -> List<List<u8>> {
   Env.arguments = ["--seed", "{seed}"]
   Stdin.after(1s, "\r{keys}")
-  Stdin.after(time, "q")
+  Stdin.after(time, "qy")
   with Wire = Link { stalls }, Stdout = Remote {} {
     expect main() == 0
     Wire.delivered()

@@ -30,21 +30,47 @@ pub fn show(edit game: Game) {
   // Time never moves while the terminal has a frame yet to take, at any pace.
   claim before Game.advance(_) { last Backlog.is_empty() returned true }
 
+  // Nothing happens in the game between a q and its answer.
+  claim if game.is_quitting or old game.is_quitting { game.has_only_been_asked(old game) }
+
   // Time stands still while there's no room for the picture, so that no strike goes unseen.
   ui.with_size((columns, rows) => {
-    if columns >= least_columns and rows >= least_rows {
-      play(edit game, rows)
-    } else {
+    if columns < least_columns or rows < least_rows {
       ui.text("Paused. Make the window at least {least_columns} by {least_rows}.")
+      if ui.is_pressed(:char('q')) { ui.quit() }
+    } else if game.is_quitting {
+      ask_about_quitting(edit game, rows)
+    } else {
+      play(edit game, rows)
     }
-
-    if ui.is_pressed(:char('q')) { ui.quit() }
   })
+}
+
+fn ask_about_quitting(edit game: Game, rows: Int) {
+  claim game.has_only_been_asked(old game)
+  claim before ui.quit() { ui.is_pressed(key: :char('y')) returned true }
+
+  if ui.is_pressed(:char('y')) { ui.quit() }
+  if ui.is_pressed(:escape) { game.is_quitting = false }
+  round_screen(game, rows)
 }
 
 fn play(edit game: Game, rows: Int) {
   // Nothing happens in the game while the book is open.
   claim if game.is_reading_book { game.has_only_read(old game) }
+
+  // While the round is on the screen, no key ends it, and q only asks.
+  claim if old game.help is none and not old game.is_reading_book { ui.quit never called }
+  claim if game.is_quitting != old game.is_quitting { game.has_only_been_asked(old game) }
+
+  if ui.is_pressed(:char('q')) {
+    if game.help is none and not game.is_reading_book {
+      game.is_quitting = true
+      return round_screen(game, rows)
+    }
+
+    ui.quit()
+  }
 
   if game.help is some(page) {
     if ui.is_pressed(:tab) {
@@ -75,6 +101,10 @@ fn play(edit game: Game, rows: Int) {
   if game.phase is :night(_, _) { night_keys(edit game) }
   if game.phase is :morning(_) { morning_keys(edit game) }
   if game.phase is :replay(_) { replay_keys(edit game) }
+  round_screen(game, rows)
+}
+
+fn round_screen(game: Game, rows: Int) {
   match game.phase {
     :night(land, storm) => night_screen(game, land, storm, rows)
     :morning(morning) => morning_screen(game, morning)
@@ -96,6 +126,15 @@ fn step_time(game: Game) -> Duration {
 fn heading(game: Game, title: Str, detail: Str) {
   pace = if game.is_paused { "PAUSED   " } else if game.is_fast { "FAST   " } else { "" }
   panels.heading(title, "{pace}{detail}")
+}
+
+// The question about quitting takes the place of a round's keys.
+fn last_line(game: Game, keys: [(Str, Str)]) {
+  if game.is_quitting {
+    ui.label(" Quit? y quits, Esc goes on. Seed {game.seed}.", style: panels.amber)
+  } else {
+    panels.key_line(keys)
+  }
 }
 
 // The night and the morning have as many rows of text, so that the ridges stay where they were.
@@ -122,7 +161,7 @@ fn night_screen(game: Game, land: Land, storm: Storm, rows: Int) {
   var keys: List<(Str, Str)> = [("enter", "flag last strike")]
   if storm.is_over() { keys.push(("n", "morning")) }
   keys.extend([("b", "book"), ("space", "pause"), ("f", "fast"), ("?", "help"), ("q", "quit")])
-  panels.key_line(keys)
+  last_line(game, keys)
 }
 
 fn morning_screen(game: Game, morning: Morning) {
@@ -138,7 +177,7 @@ fn morning_screen(game: Game, morning: Morning) {
     for scout in Scout.all { panels.scout_line(morning, scout) }
   })
 
-  panels.key_line([
+  last_line(game, [
     ("p", "pencil"),
     ("w", "wisp"),
     ("arrows", "aim"),
@@ -156,7 +195,7 @@ fn replay_screen(game: Game, replay: Replay) {
   caught = "{replay.caught()} of {replay.stories.size} caught"
   heading(game, "Three days later: {caught}", "replay {time_text(replay.at)}")
   hindsight.show(replay, game.book, "season: {game.caught} of {game.fires}   seed {game.seed}")
-  panels.key_line([
+  last_line(game, [
     ("←→", "seek"),
     ("tab", "sightings"),
     ("b", "book"),

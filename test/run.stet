@@ -43,6 +43,8 @@ fn main() {
   terminal.add("bn".bytes)
   wait_for(terminal, edit screen, "Night 2")
   terminal.add("q".bytes)
+  wait_for(terminal, edit screen, "Quit? y quits, Esc goes on. Seed ")
+  terminal.add("y".bytes)
 
   // Read to the end, since it can't end while the terminal's buffer is full.
   while tasks.limit_waits(10s, () => terminal.next()) is not none {}
