@@ -118,3 +118,13 @@ test "Enter doesn't give away that a scout who is still walking will be back fir
   _ = player.skip(1)
   expect player.press("\r").contains("Cruz isn't back until 07:45.")
 }
+
+test "until a scout arrives, their refusal promises only the latest that they'll be back" {
+  (degrees, due) = each((271, "07:35"), (277, "07:55"))
+  var player = at_dawn(9)
+  player.send(:ada, degrees, 0, :tamarack)
+  _ = player.skip_to(6, 39)
+  expect player.press("1").contains(" Ada is out, and back by 07:55.")
+  _ = player.skip_to(6, 40)
+  expect player.press("1").contains(" Ada isn't back until {due}.")
+}
