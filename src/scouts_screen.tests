@@ -114,6 +114,35 @@ test "the keys send just the scouts who are back, and the screen says who they a
   }
 }
 
+// Even the longest trip that leaves by then is over before noon.
+type Departure = Int where 0 <= it <= 380
+
+test "whatever a refusal says of a scout's return comes true" (
+  runs_at: Late,
+  ridge: Ridge,
+  leaves: Departure,
+) {
+  var player = at_dawn(1, Window.smallest.size), refusals = List<Text>()
+  wake_to(edit player.game, morning_with([each(none, some(runs_at)); 4]))
+  _ = player.skip(leaves)
+  _ = player.press(down + up.repeat(Int(ridge)) + "1")
+  while player.morning().crew.away_on(:ada, player.morning().now) is not none {
+    player.session.send_keys("1")
+    refusals.push_unique(player.screen().below[1])
+    player.game.advance()
+  }
+
+  // Times are given in whole minutes, rounded up.
+  back = time_text(player.morning().now.round_up(2))
+  for refusal in refusals {
+    if time_after(refusal, " until ") is some(time) {
+      expect back == time
+    } else {
+      expect time_after(refusal, " by ") is some(time) and back <= time
+    }
+  }
+}
+
 test "a scout who found the tree already out isn't ready a tick early" {
   var player = at_dawn(1, Window.smallest.size)
   wake_to(edit player.game, morning_with([none, 400, none, none]))
