@@ -47,9 +47,10 @@ None.
   moment that a fire runs is too late. Of two who arrive together, the one sent first puts it out.
 - A scout stays for 35 minutes after putting out one tree or more, and otherwise for 15. Their
   initial leaves the ridge when they turn for home, in the morning and in the replay.
-- Until a scout arrives, "back" and "isn't back until" allow for the 35 minutes, whatever is there.
-  A shorter time would give away that there's nothing to put out (rule 8), or else might be too early
-  (rule 14). If nobody is ready, Enter names the scout who's due back first by the times given.
+- Until a scout arrives, their time allows for the 35 minutes, whatever is there. A shorter time
+  would give away that there's nothing to put out (rule 8), or else might be too early (rule 14). So
+  their refusal is "Ada is out, and back by 07:55.", and turns to "Ada isn't back until 07:35." as
+  they report. If nobody is ready, Enter names the scout who's due back first by the times given.
 - The morning always lasts until noon, so that its end doesn't give away that every fire is out.
 - Wisps of mist from within a degree and a half on one ridge all overlap in time. One that wouldn't
   is moved earlier or later until it just does, and those beside strikes have first choice. It's
@@ -76,7 +77,7 @@ None.
   a strike in the same minute of the clock takes the note back.
 - The strike in the sight is the nearest by bearing within three degrees, and the lower on a tie. If
   there's none, `p` and `w` write nothing, and the sight's line says so until I aim or try to send.
-  A `p` or a `w` takes the place of "Ada isn't back until" on that line.
+  A `p` or a `w` takes the place of a scout's refusal on that line.
 - Bearings are half a degree apart, and are shown rounded down. "Within three degrees", "within ten"
   and "nearest" go by the true bearings, as a scout's search does.
 - In the book, only scrolling, the help and quitting work. It opens at its top, also on coming back

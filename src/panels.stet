@@ -90,10 +90,9 @@ fn tally(entry: Entry) -> Text {
 pub fn sight_line(morning: Morning, sight: Target, last_wisp: Tick?, refused: Refusal?) {
   if refused is some(:no_strike) { return ui.label(" No strike within 3°.", style: bad) }
   if refused is some(:still_out(scout)) and morning.crew.away_on(scout, morning.now) is some(trip) {
-    return ui.label(
-      " {scout.title} isn't back until {due_text(trip.due_back(morning.now))}.",
-      style: bad,
-    )
+    // Until the scout reports, the time is only the latest that they'll be back.
+    words = if morning.report(trip) is none { "is out, and back by" } else { "isn't back until" }
+    return ui.label(" {scout.title} {words} {due_text(trip.due_back(morning.now))}.", style: bad)
   }
 
   minutes = walk_time(sight.ridge) / ticks_per_minute

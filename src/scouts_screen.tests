@@ -84,8 +84,9 @@ test "the keys send just the scouts who are back, and the screen says who they a
 
       sent.push((scout, ridge, now))
     } else if chosen is some(scout) {
-      expect player.screen().below[1]
-        == " {scout.title} isn't back until {errands[Int(scout)].due_text(now)}."
+      errand = errands[Int(scout)]
+      words = if now < errand.arrives { "is out, and back by" } else { "isn't back until" }
+      expect player.screen().below[1] == " {scout.title} {words} {errand.due_text(now)}."
     }
 
     ticks = min(ticks, noon - 1 - now)
@@ -95,7 +96,8 @@ test "the keys send just the scouts who are back, and the screen says who they a
       == sent
 
     lines = player.screen().below
-    expect lines[1].contains("isn't back")
+    expect lines[1].contains("isn't back until")
+      or lines[1].contains("is out, and back by")
       or lines[1].ends_with("{ridge.title}, a {[30, 40, 50, 65][Int(ridge)]} minute walk")
     for scout in Scout.all {
       errand = errands[Int(scout)]

@@ -99,7 +99,7 @@ test "until a scout arrives, their time doesn't give away whether there's a fire
   player.send(:ada, degrees, 0, :tamarack)
   for _ in 0..tick(6, 40) {
     screen = player.press("1")
-    expect screen.contains("Ada   back 07:55") and screen.contains("Ada isn't back until 07:55.")
+    expect screen.contains("Ada   back 07:55") and screen.contains("Ada is out, and back by 07:55.")
     player.game.advance()
   }
 

@@ -71,8 +71,8 @@ test "Tab goes round the marks, and Shift-Tab goes back" {
 test "a scout who is out refuses, until the time that the screen gave" {
   var player = at_dawn(1)
   expect player.press("2").contains("Bo    back 07:55  Due at 270° on Tamarack Ridge by 06:40")
-  expect player.press("2").contains("Bo isn't back until 07:55.")
-  expect player.press(up + "\r\r\r").contains("Bo isn't back until 07:55.")
+  expect player.press("2").contains("Bo is out, and back by 07:55.")
+  expect player.press(up + "\r\r\r").contains("Bo is out, and back by 07:55.")
   expect player.morning().crew.trips.map(trip => trip.scout) == [Scout.bo, :ada, :cruz]
 
   // Bo finds no fire, and so turns for home early.

@@ -117,7 +117,7 @@ test "w goes to the nearest strike within three degrees, and to the lower one on
 
 test "a note takes the place of a scout's refusal on the sight's line" {
   var player = at_dawn(9)
-  expect player.press("\t11").contains("Ada isn't back")
+  expect player.press("\t11").contains("Ada is out, and back by")
   expect player.press("w").contains("wisp 06:00")
 }
 

@@ -35,7 +35,7 @@ fn main() {
   terminal.add(" \twb".bytes)
   wait_for(terminal, edit screen, "wisps 06:")
   terminal.add("b11".bytes)
-  wait_for(terminal, edit screen, "Ada isn't back until")
+  wait_for(terminal, edit screen, "Ada is out, and back by")
   terminal.add(" f".bytes)
   wait_for(terminal, edit screen, "Three days later")
   terminal.add("b".bytes)
