@@ -47,6 +47,10 @@ None.
   moment that a fire runs is too late. Of two who arrive together, the one sent first puts it out.
 - A scout stays for 35 minutes after putting out one tree or more, and otherwise for 15. Their
   initial leaves the ridge when they turn for home, in the morning and in the replay.
+- A tree's number keeps its cell, and the scout sent first keeps a shared one. An initial that loses
+  its cell goes left along its row to the first with no initial, number or bracket, or right if
+  there's none. Those move in the order sent, and never take a cell that another scout has kept. An
+  initial in its own cell may cover a bracket.
 - Until a scout arrives, their time allows for the 35 minutes, whatever is there. A shorter time
   would give away that there's nothing to put out (rule 8), or else might be too early (rule 14). So
   their refusal is "Ada is out, and back by 07:55.", and turns to "Ada isn't back until 07:35." as

@@ -42,7 +42,6 @@ pub fn show(replay: Replay, book: Logbook, footnote: Str) {
 // Each tree's number is painted where it stands, even if that's behind a ridge.
 fn paint(edit picture: Picture, replay: Replay) {
   daylight.paint_at(edit picture, replay.morning, replay.at, state_color(:showing))
-  sights.paint_scouts(edit picture, replay.morning, replay.at)
   for index, story in replay.stories {
     root = story.fire.root
     row = picture.row_of(slope_to(root.depth, replay.morning.land.height(root)))
@@ -54,6 +53,8 @@ fn paint(edit picture: Picture, replay: Replay) {
       paper: state_color(replay.state_of(story)),
     })
   }
+
+  sights.paint_scouts(edit picture, replay.morning, replay.at)
 }
 
 fn legend() {

@@ -92,3 +92,21 @@ test "however scouts crowd together, each has one initial, as near to its place 
   expect_initials(player.screen(), dawn, trips)
   expect player.screen().find("12345").size == dawn.fires.size
 }
+
+test "a displaced initial passes over that of a scout who was sent later" {
+  var player = at_dawn(12)
+  for (scout, bearing) in [(Scout.ada, 120), (Scout.bo, 120), (Scout.cruz, 117)] {
+    player.send_to(scout, Target { bearing, ridge: :cedar })
+  }
+
+  player.game.aim(60, 0)
+  [(column, row)] = player.screen().find("A") else panic("there isn't one A")
+  expect player.cells(row + 2, column - 1, column + 1) == "BCA"
+}
+
+test "at the left edge, a displaced initial goes right" {
+  var player = at_dawn(12)
+  for scout in Scout.all { player.send_to(scout, Target { bearing: 0, ridge: :cedar }) }
+  [(_, row)] = player.screen().find("A") else panic("there isn't one A")
+  expect player.cells(row + 2, 1, 4) == "AB]C"
+}

@@ -23,8 +23,10 @@ pub fn paint_sight(edit picture: Picture, land: Land, sight: Target) {
   picture.stamp(min(right + 1, picture.columns - 1), row, ']', brass)
 }
 
-// Puts a scout's initial on the ridge that they're walking to or searching.
+// Puts a scout's initial on the ridge that they're walking to or searching. The initials make way
+// for the labels that are already in the picture, so they're painted last.
 pub fn paint_scouts(edit picture: Picture, morning: Morning, now: Int) {
+  var displaced = List<(Char, Int, Int)>()
   for trip in morning.crew.trips {
     if not (trip.leaves <= now < trip.turns_back()) { continue }
 
@@ -32,8 +34,32 @@ pub fn paint_scouts(edit picture: Picture, morning: Morning, now: Int) {
     (left, _) = searched_columns(picture, trip.target)
     column = max(min(left, picture.column_of(F64(trip.target.bearing)) - 1), 0)
     row = middle_row(picture, morning.land, trip.target)
-    picture.stamp(column, row, Char(trip.scout.title[0]), scout_blue)
+    initial = Char(trip.scout.title[0])
+    if has_initial_or_number(picture, column, row) {
+      displaced.push((initial, column, row))
+    } else {
+      picture.stamp(column, row, initial, scout_blue)
+    }
   }
+
+  // These go after the rest, so that none takes a cell that another scout has to themselves.
+  for (initial, column, row) in displaced {
+    picture.stamp(free_column(picture, column, row), row, initial, scout_blue)
+  }
+}
+
+fn has_initial_or_number(picture: Picture, column: Int, row: Int) -> Bool {
+  picture.cell(column, row)?.glyph is some('A'..='Z' | '1'..='9')
+}
+
+// The nearest column on the left with no initial, number or bracket, or else on the right.
+fn free_column(picture: Picture, lost: Int, row: Int) -> Int {
+  free = List.filled_by(picture.columns, column => column).filter(column => {
+    is_bracket = picture.cell(column, row)?.glyph is some('[' | ']')
+    not (is_bracket or has_initial_or_number(picture, column, row))
+  })
+
+  free.last_where(column => column < lost) else free.first() else panic("a row has room for all")
 }
 
 // The first and last columns that are searched at every one of their bearings, so that a tree
