@@ -128,13 +128,15 @@ test "whatever a refusal says of a scout's return comes true" (
   wake_to(edit player.game, morning_with([each(none, some(runs_at)); 4]))
   _ = player.skip(leaves)
   _ = player.press(down + up.repeat(Int(ridge)) + "1")
-  while player.morning().crew.away_on(:ada, player.morning().now) is not none {
-    player.session.send_keys("1")
-    refusals.push_unique(player.screen().below[1])
-    player.game.advance()
+  trip = player.morning().crew.trips[0]
+  for at in [leaves, trip.arrives() - 1, trip.arrives(), trip.turns_back(), trip.returns() - 1] {
+    _ = player.skip(at - player.morning().now)
+    _ = player.press("1")
+    refusals.push(player.screen().below[1])
   }
 
   // Times are given in whole minutes, rounded up.
+  expect player.skip(1).contains("Ada   ready")
   back = time_text(player.morning().now.round_up(2))
   for refusal in refusals {
     if time_after(refusal, " until ") is some(time) {
