@@ -72,8 +72,9 @@ None.
   replay's time. That goes by whole minutes, as the listed times do, so it may turn half a minute
   before the picture does. Any other cell gives the state at the end of its stretch of time.
 - If the window gets too small while the game is asking about quitting, `q` quits, and `y` and Esc do
-  nothing until the question is back on the screen. As after a pause, the beat that was interrupted
-  starts again.
+  nothing until the question is back on the screen.
+- After Esc answers that question, the beat that `q` interrupted starts again, as it does after a
+  pause.
 - Pause and fast time end when the night, the morning or the replay does. Seeking pauses the replay.
 - Each night starts an empty book. It can be written in while the game is paused, but not while it's
   open or in the replay. Its letters and counts stay on the scale through the replay.
