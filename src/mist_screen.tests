@@ -1,4 +1,4 @@
-// Rule 16 on the screen: mist doesn't come back to one root. These are the owner's cases.
+// Rule 5 on the screen: mist doesn't come back to one root. These are the owner's cases.
 import ./clock { noon, time_text }
 import ./players { Player, at_dawn }
 

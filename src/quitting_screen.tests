@@ -1,4 +1,4 @@
-// Rule 17: one q never ends a round, and being asked about quitting changes nothing in it.
+// Rule 15: one q never ends a round, and being asked about quitting changes nothing in it.
 import ./clock { noon }
 import ./players { Player, at_dawn, back_tab, down, left, right, up }
 

@@ -1,4 +1,4 @@
-// Rule 15: the screen tells each bolt's ridge, in words if the window is low.
+// Rule 14: the screen tells each bolt's ridge, in words if the window is low.
 import ./land { Land, Ridge }
 import ./players { Player }
 import ./screens { Screen }

@@ -1,4 +1,4 @@
-// Rules 4, 6, 13 and 14 on the screen: the keys, the sight, and what the scouts' lines say.
+// Rules 4, 6 and 13 on the screen: the keys, the sight, and what the scouts' lines say.
 import ./clock { Tick, noon, time_text }
 import ./crew { Scout }
 import ./fires { Fire }
