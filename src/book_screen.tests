@@ -3,11 +3,10 @@ import ./clock { noon, time_text }
 import ./game { Game, dawn_of_round, skip_night, wake_to }
 import ./morning { with_other_truth }
 import ./players {
-  Player, after_busy_morning, after_pencilled_night, at_dawn, back_tab, down, left, right, up,
+  Player, after_busy_morning, after_pencilled_night, at_dawn, back_tab, down, escape, left, right,
+  up,
 }
 import ./screens { Window }
-
-const escape = "\x1b"
 
 test "the book lists each strike by rising bearing, with its flag and its pencilled ridge" {
   var player = after_pencilled_night()

@@ -1,9 +1,4 @@
-import random
-
-fn land_from(seed: u32) -> Land {
-  var rng = random.new(seed)
-  Land.new(edit rng)
-}
+import ./samples { land_from }
 
 test "a rising look meets each ridge in turn, and then the sky" (seed: u32, bearing: Bearing) {
   land = land_from(seed)

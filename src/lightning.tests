@@ -1,12 +1,13 @@
-import random
 import ./land { Spot }
+import ./samples { land_from }
+import ./screens
 import ./storm { Strike }
 
 fn bolt_rows(picture: Picture) -> List<Int> {
   var rows = List<Int>()
   for row in 0..picture.rows {
     for column in 0..picture.columns {
-      if picture.cell(column, row)?.glyph is some('\u{2572}' | '┃' | '\u{2571}' | '✶') {
+      if picture.cell(column, row) is some(cell) and screens.bolt_glyphs.contains("{cell.glyph}") {
         rows.push(row)
       }
     }
@@ -19,8 +20,7 @@ test "a bolt runs unbroken from the top, and has a star unless a nearer ridge hi
   seed: u32,
   spot: Spot,
 ) {
-  var rng = random.new(seed)
-  country = Land.new(edit rng)
+  country = land_from(seed)
   for (columns, rows) in [(40, 6), (80, 17), (200, 50)] {
     var canvas = Picture.new(columns, rows)
     paint_bolt(edit canvas, country, Flash { strike: Strike { spot, lingers: false }, age: 0 })
@@ -30,6 +30,6 @@ test "a bolt runs unbroken from the top, and has a star unless a nearer ridge hi
     foot = canvas.cell(canvas.column_of(F64(spot.bearing)), drawn.size - 1)?.glyph
     met = country.ground_seen(spot.bearing, slope_to(spot.depth, country.height(spot)) + 1e-9)
     is_hidden = met is some(ground) and Int(ground.ridge()) < Int(spot.ridge())
-    expect foot == if is_hidden { '┃' } else { '✶' }
+    expect foot == if is_hidden { screens.upright } else { screens.star }
   }
 }

@@ -110,7 +110,7 @@ test "no strike is lost while the terminal takes no output for ten seconds" {
     _ = pane.push(bytes)
     if not pane.frame(0).text().contains("Night 1") { continue }
     screen = Screen.of(pane.frame(0))
-    if not screen.find("┃✶").is_empty() { shown.push_unique(screen.marks().size) }
+    if screen.has_bolt() { shown.push_unique(screen.marks().size) }
   }
 
   expect shown.first_items(3) == [1, 2, 3]
@@ -122,7 +122,7 @@ test "nor is one lost when the storm is hurried" {
   for frame in frames_of(play_remotely(30s, Map.of_pairs([(5, 10s)]), "f")) {
     if not frame.text().contains("Night 1") { continue }
     screen = Screen.of(frame)
-    if screen.find("┃✶").is_empty() { continue }
+    if not screen.has_bolt() { continue }
     expect screen.heading.contains("FAST")
     shown.push_unique(screen.marks().size)
   }

@@ -1,6 +1,6 @@
 // Rule 5 on the screen: mist doesn't come back to one root. These are the owner's cases.
 import ./clock { noon, time_text }
-import ./players { Player, at_dawn }
+import ./players { at_dawn }
 
 // The times at which a wisp comes into a cell that had none, until the last mist has gone. The
 // column and the line count from 1.
@@ -22,20 +22,17 @@ test "mist rises just once from a level hollow beside a strike" {
 
 test "nor does it rise again from a hollow just in front" { expect starts_in(21, 17, 16).size == 1 }
 
-fn Player.trees(edit self) -> List<Text> {
-  _ = @skip(noon)
-  @screen().below[2..2 + @replay().stories.size].map(line => line.words().list().join(" "))
-}
-
 test "a seed keeps its fires, in later rounds too" {
   var player = at_dawn(92)
-  [first, second] = player.trees() else panic("there aren't two trees")
+  _ = player.skip(noon)
+  [first, second] = player.story_lines() else panic("there aren't two trees")
   expect first.starts_with("1 319° Far Divide visible 06:58 ran at 10:32 ")
   expect second.starts_with("2 228° Cedar Ridge visible 06:24 ran at 10:04 ")
 
   _ = player.press("n")
   player.sleep_until_morning()
-  trees = player.trees()
+  _ = player.skip(noon)
+  trees = player.story_lines()
   expect trees.size == 3
   for index, (place, time) in [
     ("282° Granite Ridge", "09:41"),

@@ -2,10 +2,8 @@
 import ./clock { noon }
 import ./land { Land, Ridge, Spot }
 import ./players { Player }
-import ./screens { Screen, Window, columns_with, horizon, slope }
+import ./screens { Screen, Window, columns_with, horizon, slope, star, upright }
 import ./storm { Flash }
-
-const bolt = "\u{2572}┃\u{2571}✶"
 
 fn Player.flash(self) -> Flash? {
   if @game.phase is :night(_, night) { night.flash() } else { none }
@@ -28,7 +26,7 @@ test "each bolt comes down where it struck, over a mark that stays through the m
     if player.flash() is some(flash) and flash.age == 0 {
       spot = flash.strike.spot
       screen = player.screen()
-      (column, _) = screen.find(bolt).last() else panic("there's no bolt")
+      (column, _) = screen.bolt_end()
       expect column == screen.column(spot.bearing)
       feet.push(column)
       expect screen.marks() == feet.sorted()
@@ -56,18 +54,18 @@ test "the end of each bolt tells which ridge it struck" (seed: u32, window: Wind
 }
 
 fn expect_end_at(screen: Screen, country: Land, spot: Spot) {
-  (column, row) = screen.find(bolt).last() else panic("there's no bolt")
+  (column, row) = screen.bolt_end()
   shares =
     List.filled_by(screen.picture.size, at => screen.eighths_of(country, spot.ridge(), column, at))
   ground = slope(spot, country.height(spot))
   if spot.depth >= 8 and ground < horizon(country, Spot { ..spot, depth: spot.depth / 8 * 8 - 1 }) {
     // It goes down its own ridge as far as the crest in front, and no further.
-    expect screen.find("✶").is_empty() and shares.find_last_where(share => share > 0) == row
+    expect screen.find("{star}").is_empty() and shares.find_last_where(share => share > 0) == row
     return
   }
 
   // The star's cell is mostly its own ridge, if any is, and no such cell is nearer to the strike.
-  expect screen.find("✶") == [(column, row)]
+  expect screen.find("{star}") == [(column, row)]
   enough = min(5, shares.max() else panic("there are rows"))
   expect shares[row] >= enough
   for at, share in shares {
@@ -79,18 +77,18 @@ fn expect_end_at(screen: Screen, country: Land, spot: Spot) {
 
 test "these bolts end on the ridge that they struck, and not on the one in front" {
   (seed, number, ridge, end) = each(
-    (39, 2, Ridge.tamarack, "✶"),
-    (0, 6, Ridge.divide, "┃"),
+    (39, 2, Ridge.tamarack, star),
+    (0, 6, Ridge.divide, upright),
     // This one is in a dip of the nearest ridge, where there's no crest to come down behind.
-    (25, 5, Ridge.cedar, "✶"),
+    (25, 5, Ridge.cedar, star),
   )
 
   var player = Player.new(u32(seed))
-  while player.logged() < number { player.game.advance() }
+  player.wait_for_bolt(number)
   screen = player.screen()
-  (column, row) = screen.find(bolt).last() else panic("there's no bolt")
+  (column, row) = screen.bolt_end()
   expect player.flash()?.strike.spot.ridge() == ridge
-  expect "{screen.picture[row][column].glyph}" == end
+  expect screen.picture[row][column].glyph == end
   expect screen.eighths_of(player.land(), ridge, column, row) > 0
 }
 
@@ -101,7 +99,9 @@ test "a bolt is on the screen for all of its beats, even after an early n, and i
     screen = player.screen()
     beats.grow_to(screen.marks().size, 0)
     is_orange.grow_to(beats.size, false)
-    if screen.find(bolt).last() is some((column, row)) {
+    if screen.has_bolt() {
+      (column, row) = screen.bolt_end()
+
       // It's too soon to ask for the morning.
       if screen.marks().size is 5 | 13 { _ = player.press("n") }
       beats[beats.size - 1] += 1
@@ -121,7 +121,7 @@ test "a bolt is on the screen for all of its beats, even after an early n, and i
 
 test "a bolt waits for a player who opens the help or the book, pauses or shrinks the window" {
   var player = Player.new(1)
-  while player.flash() is none { player.game.advance() }
+  player.wait_for_bolt(1)
   before = player.screen()
 
   key = each(some("?"), some("b"), some(" "), none)
@@ -149,10 +149,10 @@ test "the window can be given any height in the middle of a bolt" {
 
 test "a flag is under the bolt that was flagged" (seed: u32, window: Window) {
   var player = Player.new(seed, window.size)
-  while player.logged() < 3 { player.game.advance() }
+  player.wait_for_bolt(3)
   _ = player.press("\r")
   screen = player.screen()
-  expect columns_with(screen.scale, "!") == [screen.find(bolt).last()?.0 else -1]
+  expect columns_with(screen.scale, "!") == [screen.bolt_end().0]
 }
 
 test "the scale's degrees stand at their bearings" {
@@ -186,7 +186,7 @@ test "the night, the morning and the replay all show the ridges that were struck
 
 test "an Enter that comes three seconds after the last bolt flags it, and sends nobody" {
   var player = Player.new(1)
-  while player.logged() < 13 { player.game.advance() }
+  player.wait_for_bolt(13)
   for _ in 0..30 { _ = player.wait() }
   screen = player.press("\r")
   expect not screen.contains("Due at") and screen.count("!") == 1
@@ -195,7 +195,7 @@ test "an Enter that comes three seconds after the last bolt flags it, and sends 
 test "the night waits after the storm, and n begins the morning at its usual pace" {
   var player = Player.new(1, each(Window.smallest, Window.usual).size)
   _ = player.press(each("", "f"))
-  while player.logged() < 13 { player.game.advance() }
+  player.wait_for_bolt(13)
   marks = player.screen().marks()
 
   // That's a minute.
@@ -219,7 +219,8 @@ test "the night waits after the storm, and n begins the morning at its usual pac
 
 test "the morning is offered a second and a half after the last bolt, and no earlier n counts" {
   var player = Player.new(1)
-  while player.logged() < 13 or player.flash() is not none { player.game.advance() }
+  player.wait_for_bolt(13)
+  while player.flash() is not none { player.game.advance() }
   for _ in 0..15 {
     screen = player.press("n")
     expect not screen.contains("The storm has passed.") and not screen.contains("morning")
@@ -233,7 +234,7 @@ test "the morning is offered a second and a half after the last bolt, and no ear
 
 test "the help can be closed again in the middle of a bolt, in the smallest window" {
   var player = Player.new(0, Window.smallest.size)
-  while player.logged() < 13 { player.game.advance() }
+  player.wait_for_bolt(13)
   before = player.screen()
   expect player.press("?").contains("LIGHTNING")
   expect player.press("?").contains("Night 1") and player.screen() == before

@@ -45,6 +45,7 @@ pub const down = "\x1b[B"
 pub const right = "\x1b[C"
 pub const left = "\x1b[D"
 pub const back_tab = "\x1b[Z"
+pub const escape = "\x1b"
 
 pub fn Player.press(edit self, keys: Str) -> Text {
   @session.send_keys(keys)
@@ -78,6 +79,12 @@ pub fn Player.replay(self) -> Replay {
   film
 }
 
+// The replay's line for each tree, with single spaces.
+pub fn Player.story_lines(edit self) -> List<Text> {
+  @screen().below[2..2 + @replay().stories.size].map(line => line.words().list().join(" "))
+}
+
+// Goes on, without drawing, until this bolt has begun. They count from 1.
 pub fn Player.wait_for_bolt(edit self, number: Int) {
   while @logged() < number { @game.advance() }
 }

@@ -1,17 +1,13 @@
 // Rule 15: one q never ends a round, and being asked about quitting changes nothing in it.
 import ./clock { noon }
-import ./players { Player, at_dawn, back_tab, down, left, right, up }
-
-const escape = "\x1b"
+import ./players { Player, at_dawn, back_tab, down, escape, left, right, up }
 
 fn last_line(screen: Str) -> Text { "{screen.lines().last() else panic("there are lines")}" }
-
-fn Player.has_bolt(edit self) -> Bool { not @screen().find("┃✶").is_empty() }
 
 // Waits until the bolt has gone, and returns how long that took.
 fn Player.outlast_bolt(edit self) -> Duration {
   var time = 0s
-  while @has_bolt() {
+  while @screen().has_bolt() {
     time += @session.next_timeout() else panic("time has stopped")
     _ = @wait()
   }
@@ -29,7 +25,7 @@ test "a bolt waits for the answer to q, and then has the rest of its time" {
 
   player.session.advance(10s)
   for key in ["", "q", "1", "\r", "b"] { expect player.press(key) == asked }
-  expect player.has_bolt() and not player.session.has_quit()
+  expect player.screen().has_bolt() and not player.session.has_quit()
   expect player.press(escape) == unasked.look()
   expect player.outlast_bolt() == unasked.outlast_bolt()
 }

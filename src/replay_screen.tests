@@ -28,7 +28,7 @@ test "each tree's number is painted where it stands, and its line tells its stor
   at: Tick,
 ) {
   var player = replay_at(seed, window, at)
-  (film, screen) = (player.replay(), player.screen())
+  (film, screen, lines) = (player.replay(), player.screen(), player.story_lines())
   expect film.stories.size >= 4 and screen.find("123456789").size == film.stories.size
   for index, story in film.stories {
     root = story.fire.root
@@ -49,8 +49,7 @@ test "each tree's number is painted where it stands, and its line tells its stor
       "{ran} {time_text(story.fire.runs_at)}"
     }
 
-    words = screen.below[2 + index].words().list().join(" ")
-    expect words.starts_with(
+    expect lines[index].starts_with(
       "{index + 1} {210 + root.bearing / 2}° {root.ridge().title} {sighting} {ending} "
     )
   }
@@ -175,19 +174,13 @@ test "a timeline turns at the sighting and at the ending, and the smoke is picke
   expect screen.picture[row][column].style.color is :rgb(red, _, blue) and Int(red) > Int(blue) + 40
 }
 
-// The replay's line for each tree, with single spaces.
-fn story_lines(edit player: Player) -> List<Text> {
-  player.screen().below[2..2 + player.replay().stories.size]
-    .map(line => line.words().list().join(" "))
-}
-
 test "a tree whose black smoke was the first to show is listed with that time" {
   var player = Player.new(58)
   while player.is_storming() { player.game.advance() }
   _ = player.skip(each(0, 600))
   _ = player.press("n")
   _ = player.skip(noon)
-  lines = story_lines(edit player)
+  lines = player.story_lines()
   expect lines.size == 3
   expect lines[0].starts_with("1 222° Far Divide visible 06:29 ran at 09:28 ")
   expect lines[1].starts_with("2 301° Granite Ridge visible 07:08 ran at 10:35 ")
@@ -204,13 +197,13 @@ test "a tree that's put out before any smoke shows is never visible, and has no 
   player.aim_at(player.morning().fires[2].root)
   expect player.press("1").contains("Due at 294° on Far Divide")
   _ = player.skip(noon)
-  expect story_lines(edit player)[2].starts_with("3 294° Far Divide never visible Ada got it ")
+  expect player.story_lines()[2].starts_with("3 294° Far Divide never visible Ada got it ")
 }
 
 test "a tree that runs with none of its smoke in sight is never visible" {
   var player = at_dawn(32)
   _ = player.skip(noon)
-  lines = story_lines(edit player)
+  lines = player.story_lines()
   expect lines[0].contains("never visible ran at 10:55") and lines[1].contains("visible 07:53")
 }
 
@@ -297,6 +290,6 @@ test "the longest words and a timeline of 12 cells fit on a line of any width" {
   first = player.replay().stories[tree].first_seen
   sighting = if first is some(at) { "visible {time_text(at)}" } else { "never visible" }
   ending = if columns < 70 { "Cruz 06:40" } else { "Cruz got it 06:40" }
-  expect story_lines(edit player)[tree].contains(" 277° Tamarack Ridge {sighting} {ending} ")
+  expect player.story_lines()[tree].contains(" 277° Tamarack Ridge {sighting} {ending} ")
   expect timelines(edit player)[tree].cells.size >= 12
 }

@@ -1,7 +1,7 @@
 // Rule 14: the screen tells each bolt's ridge, in words if the window is low.
 import ./land { Land, Ridge }
 import ./players { Player }
-import ./screens { Screen }
+import ./screens { Screen, star }
 
 test "a low window names the latest bolt's ridge until the storm has passed, and pencils nothing" {
   (columns, rows) = each((80, 16), (60, 16), (80, 23))
@@ -47,10 +47,10 @@ fn readings(screen: Screen, country: Land) -> List<Ridge> {
   named = Ridge.all.filter(ridge => screen.below.has(" That bolt struck {ridge.title}."))
   if not named.is_empty() { return named }
 
-  (column, row) = screen.find("\u{2572}┃\u{2571}✶").last() else panic("there's no bolt")
+  (column, row) = screen.bolt_end()
   Ridge.all.filter(ridge => {
     here = screen.eighths_of(country, ridge, column, row)
-    if screen.picture[row][column].glyph == '✶' { return here > 4 }
+    if screen.picture[row][column].glyph == star { return here > 4 }
 
     // It stops at the crest in front of this ridge.
     ridge is not :cedar and here > 0 and screen.eighths_of(country, ridge, column, row + 1) == 0

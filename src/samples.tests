@@ -1,8 +1,13 @@
-// Mornings for other tests to use.
+// Ridges and mornings for other tests to use.
 import random
 import ./land { Land }
 import ./morning { Morning }
 import ./storm { Storm }
+
+pub fn land_from(seed: u32) -> Land {
+  var rng = random.new(seed)
+  Land.new(edit rng)
+}
 
 pub fn dawn(seed: u32) -> Morning {
   var rng = random.new(seed)

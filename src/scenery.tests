@@ -1,9 +1,9 @@
-import random
 import extra/tui
+import ./samples { land_from }
 
 test "with few colors, no two ridges share one at any time of the morning" (now: Tick) {
-  var rng = random.new(1), canvas = Picture.new(80, 17, is_coarse: true)
-  country = Land.new(edit rng)
+  var canvas = Picture.new(80, 17, is_coarse: true)
+  country = land_from(1)
   paint(edit canvas, country, :day(now))
 
   var owners = Map<tui.Color, Ridge?>()
@@ -21,8 +21,7 @@ test "with few colors, no two ridges share one at any time of the morning" (now:
 }
 
 test "the ground turns sunlit at the time that its mist starts to thin" (spot: Spot) {
-  var rng = random.new(1)
-  country = Land.new(edit rng)
+  country = land_from(1)
   sun = country.sun_arrives(spot)
   (shade, sunlit) = flat_colors(spot.ridge())
   expect flat_ground_color(country, :day(sun - 1), spot) == shade

@@ -58,6 +58,23 @@ pub fn Screen.find(self, glyphs: Str) -> List<(Int, Int)> {
   found
 }
 
+// A bolt leans or stands straight on its way down, and ends straight or in a star.
+pub const star = '✶'
+pub const upright = '┃'
+pub const bolt_glyphs = "\u{2572}\u{2571}{upright}{star}"
+
+// A piece of a bolt that has no end fails the test.
+pub fn Screen.has_bolt(self) -> Bool {
+  has_piece = not @find(bolt_glyphs).is_empty()
+  if has_piece { expect not @find("{upright}{star}").is_empty() }
+  has_piece
+}
+
+// The column and row of the bolt's lowest cell.
+pub fn Screen.bolt_end(self) -> (Int, Int) {
+  @find(bolt_glyphs).last() else panic("there's no bolt")
+}
+
 // The view is 240 bearings wide, and they grow to the right.
 pub fn Screen.column(self, bearing: Int) -> Int { (2 * bearing + 1) * @columns / 480 }
 

@@ -1,4 +1,4 @@
-import ./players { Player, at_dawn, back_tab, down, left, right, up }
+import ./players { Player, at_dawn, back_tab, down, escape, left, right, up }
 import ./logbook
 
 test "the screen shows trees and the keys" {
@@ -12,8 +12,8 @@ test "each strike is on the screen when it enters the log, and its mark is there
   _ = player.press(each("", "f"))
   while player.is_storming() {
     logged = player.logged()
-    screen = player.wait()
-    if player.logged() > logged and (screen.contains("┃") or screen.contains("✶")) { bolts += 1 }
+    _ = player.wait()
+    if player.logged() > logged and player.screen().has_bolt() { bolts += 1 }
   }
 
   expect bolts == 13 and player.press("n").contains("Morning 1") and player.look().count("↑") == 13
@@ -195,7 +195,7 @@ test "the help's two pages give the advice about crests and every key, whole in 
 test "a flag stays on its strike through the morning, and is gone the next night" {
   var player = Player.new(1)
   expect not player.press("\r").contains("!")
-  while player.logged() < 2 { player.game.advance() }
+  player.wait_for_bolt(2)
   expect player.press("\r").count("!") == 1 and player.press("\r").count("!") == 0
   _ = player.press("\r")
   player.sleep_until_morning()
@@ -280,9 +280,9 @@ test "whatever else the player does, the night only ends at an n while the scree
   moves: List<Move>,
 ) {
   var player = Player.new(seed, (least_columns, least_rows))
-  while player.logged() < 13 { player.game.advance() }
+  player.wait_for_bolt(13)
   _ = player.skip(late)
-  keys = ["n", "\r", " ", "f", "?", "\t", "1", "\x1b", left, "b"]
+  keys = ["n", "\r", " ", "f", "?", "\t", "1", escape, left, "b"]
   for move in moves.first_items(20) {
     is_offered = player.look().contains("The storm has passed.")
     match move {

@@ -1,9 +1,5 @@
 import random
-
-fn land_from(seed: u32) -> Land {
-  var rng = random.new(seed)
-  Land.new(edit rng)
-}
+import ./samples { land_from }
 
 // Nothing hides a crest.
 const crest = Spot { bearing: 120, depth: 7 }
