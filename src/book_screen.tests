@@ -1,10 +1,10 @@
 // Rules 10 and 11 on the screen: what the open book lists, and what waits while it's open.
 import ./clock { noon, time_text }
-import ./game { Game, dawn_of_round, skip_night, wake_to }
+import ./game { Game, skip_night, wake_to }
 import ./morning { with_other_truth }
 import ./players {
-  Player, after_busy_morning, after_pencilled_night, at_dawn, back_tab, down, escape, left, right,
-  up,
+  Player, Stage, after_busy_morning, after_pencilled_night, at_dawn, back_tab, down, escape, left,
+  right, up,
 }
 import ./screens { Window }
 
@@ -72,18 +72,13 @@ test "the book opened in mid-bolt has just the strikes so far, and the bolt then
   expect player.look().contains("13 strikes")
 }
 
-// Goes to the end of the storm, to 06:50 or to that time in the replay, with the sight on a strike.
-fn player_in(part: Str, size: (Int, Int)) -> Player {
-  var player = Player.new(9, size)
-  while player.is_storming() { player.game.advance() }
-  if part == "night" { return player }
-  _ = player.press("n\t")
-  _ = player.skip(if part == "morning" { 100 } else { noon + 100 })
-  player
-}
-
 test "with the book open, time stands still and no other key does anything" {
-  var player = player_in(each("night", "morning", "replay"), Window.usual.size)
+  var player = Player.new(9)
+  player.go_to(each(Stage.passed_storm, :morning, :replay))
+
+  // The sight is on a strike, so that p and w would have something to write against.
+  if player.game.phase is :morning(_) { _ = player.press("\t") }
+  _ = player.skip(100)
   _ = player.press(each("", " ", "f"))
   (screen, before) = (player.look(), copy player.game)
   book = player.press("b")
@@ -124,9 +119,7 @@ test "the help opens over the book and goes back to it, and q quits from it" {
 
 test "the arrows, or j and k, scroll the book both ways" {
   (onward, back) = each((down, up), ("j", "k"))
-  var player = Player.new(9, Window.smallest.size)
-  player.game = dawn_of_round(9, 4)
-  player.game.help = none
+  var player = at_dawn(9, Window.smallest.size, round: 4)
   top = player.press("b")
   expect player.press(onward).lines()[1].first_bytes(20).trim()
     == top.lines()[2].first_bytes(20).trim()
@@ -138,14 +131,18 @@ test "the arrows, or j and k, scroll the book both ways" {
 
 test "the night, the morning and the replay offer b at any width" {
   var player = Player.new(9)
-  for part in ["dusk", "night", "morning", "replay"] {
-    if part != "dusk" { player = player_in(part, (80, 24)) }
-    for columns in 60..=110 {
-      player.session.resize((columns, 16))
-      screen = player.look()
-      expect screen.contains(" b book ") and not screen.contains("…")
-      if part == "night" { expect screen.contains(" n morning ") }
-    }
+  stage = each(none, some(Stage.passed_storm), some(Stage.morning), some(Stage.replay))
+  if stage is some(later) {
+    player.go_to(later)
+    if later is :morning { _ = player.press("\t") }
+    _ = player.skip(100)
+  }
+
+  for columns in 60..=110 {
+    player.session.resize((columns, 16))
+    screen = player.look()
+    expect screen.contains(" b book ") and not screen.contains("…")
+    if stage is some(:passed_storm) { expect screen.contains(" n morning ") }
   }
 }
 

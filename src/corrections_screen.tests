@@ -1,9 +1,8 @@
 // Rule 12 on the screen: the book as the replay corrects it.
 import ./clock { noon }
 import ./crew { Scout }
-import ./game { dawn_of_round }
 import ./land { Ridge }
-import ./players { Player, after_busy_morning, after_pencilled_night, at_dawn, down, right, up }
+import ./players { after_busy_morning, after_pencilled_night, at_dawn, down, right, up }
 import ./screens { Window }
 
 test "the replay's book gives each strike its true ridge and its tree, wherever it's wound to" {
@@ -32,9 +31,7 @@ test "whatever is pencilled, the corrections agree with the replay's own list of
   seed: u32,
   guesses: [Ridge?; 16],
 ) {
-  var player = Player.new(seed, Window.smallest.size)
-  player.game = dawn_of_round(seed, 4)
-  player.game.help = none
+  var player = at_dawn(seed, Window.smallest.size, round: 4)
   spots = player.morning().strikes.map(strike => strike.spot).sorted_by(spot => spot.bearing)
   player.game.aim(-240, 0)
   for guess in guesses {
@@ -110,9 +107,7 @@ test "a trip may put out two trees, and a miss names just one of them" {
 }
 
 test "in the smallest window, scrolling reaches all of a fourth round, and the next night is blank" {
-  var player = Player.new(9, Window.smallest.size)
-  player.game = dawn_of_round(9, 4)
-  player.game.help = none
+  var player = at_dawn(9, Window.smallest.size, round: 4)
 
   // Cedar Ridge is the nearest, so this is as many trips as a morning has room for. They start just
   // past its one fire, at 300°, which would keep a scout for longer.

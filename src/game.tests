@@ -11,15 +11,21 @@ pub fn skip_night(edit season: Game) {
   season.begin_morning()
 }
 
-pub fn dawn_of_round(seed: u32, round: Int) -> Game {
+// Nobody is sent in the rounds before it.
+pub fn dusk_of_round(seed: u32, round: Int) -> Game {
   var season = Game.new(seed)
-  skip_night(edit season)
   while season.round < round {
+    skip_night(edit season)
     for _ in 0..noon { season.advance() }
     season.next_round()
-    skip_night(edit season)
   }
 
+  season
+}
+
+pub fn dawn_of_round(seed: u32, round: Int) -> Game {
+  var season = dusk_of_round(seed, round)
+  skip_night(edit season)
   season
 }
 

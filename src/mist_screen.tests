@@ -30,7 +30,7 @@ test "a seed keeps its fires, in later rounds too" {
   expect second.starts_with("2 228° Cedar Ridge visible 06:24 ran at 10:04 ")
 
   _ = player.press("n")
-  player.sleep_until_morning()
+  player.go_to(:morning)
   _ = player.skip(noon)
   trees = player.story_lines()
   expect trees.size == 3

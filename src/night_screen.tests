@@ -178,7 +178,7 @@ test "the night, the morning and the replay all show the ridges that were struck
   var player = Player.new(seed, window.size)
   country = player.land()
   expect shows_ridges(player.screen(), country)
-  player.sleep_until_morning()
+  player.go_to(:morning)
   expect shows_ridges(player.screen(), country)
   _ = player.skip(noon)
   expect shows_ridges(player.screen(), country)

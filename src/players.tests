@@ -1,6 +1,7 @@
 // A player for tests, who runs the view in a Session with no terminal.
 import extra/term_ui as ui
 import extra/tui
+import ./clock { noon }
 import ./crew { Scout }
 import ./game { Game }
 import ./land { Ridge, Spot }
@@ -11,9 +12,32 @@ import ./view
 
 pub data Player { game: Game, session: ui.Session }
 
-pub fn Player.new(seed: u32, size: (Int, Int) = (80, 24)) -> Player {
-  var player = Player { game: Game.new(seed), session: ui.Session.new(size) }
+// A player who has left the help, at the start of a round's night.
+pub fn Player.new(seed: u32, size: (Int, Int) = (80, 24), round: Int = 1) -> Player {
+  var player = Player { game: game.dusk_of_round(seed, round), session: ui.Session.new(size) }
   player.game.help = none
+  player
+}
+
+// The later parts of a round. The morning and the replay are at 06:00.
+pub type Stage = second_bolt | passed_storm | morning | replay
+
+// Goes on from the night to this stage, with no keys and without drawing.
+pub fn Player.go_to(edit self, stage: Stage) {
+  match stage {
+    :second_bolt => @wait_for_bolt(2)
+    :passed_storm => while @is_storming() { @game.advance() }
+    :morning => game.skip_night(edit @game)
+    :replay => {
+      game.skip_night(edit @game)
+      for _ in 0..noon { @game.advance() }
+    }
+  }
+}
+
+pub fn at_dawn(seed: u32, size: (Int, Int) = (80, 24), round: Int = 1) -> Player {
+  var player = Player.new(seed, size, round)
+  player.go_to(:morning)
   player
 }
 
@@ -38,8 +62,6 @@ pub fn Player.logged(self) -> Int {
 
 pub fn Player.is_storming(self) -> Bool { @game.phase is :night(_, storm) and not storm.is_over() }
 
-pub fn Player.sleep_until_morning(edit self) { game.skip_night(edit @game) }
-
 pub const up = "\x1b[A"
 pub const down = "\x1b[B"
 pub const right = "\x1b[C"
@@ -60,12 +82,6 @@ pub fn Player.morning(self) -> Morning {
 pub fn Player.skip(edit self, ticks: Int) -> Text {
   for _ in 0..ticks { @game.advance() }
   @look()
-}
-
-pub fn at_dawn(seed: u32, size: (Int, Int) = (80, 24)) -> Player {
-  var player = Player.new(seed, size)
-  player.sleep_until_morning()
-  player
 }
 
 // Aims by keys alone.
@@ -112,7 +128,7 @@ pub fn after_pencilled_night() -> Player {
     _ = player.press(keys)
   }
 
-  while player.is_storming() { player.game.advance() }
+  player.go_to(:passed_storm)
   _ = player.press("n ")
   player
 }

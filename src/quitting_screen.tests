@@ -1,6 +1,5 @@
 // Rule 15: one q never ends a round, and being asked about quitting changes nothing in it.
-import ./clock { noon }
-import ./players { Player, at_dawn, back_tab, down, escape, left, right, up }
+import ./players { Player, Stage, at_dawn, back_tab, down, escape, left, right, up }
 
 fn last_line(screen: Str) -> Text { "{screen.lines().last() else panic("there are lines")}" }
 
@@ -69,30 +68,15 @@ fn Player.make(edit self, move: Move) -> Text {
   @look()
 }
 
-type Start = bolt | passed_storm | morning | replay
-
-fn player_at(seed: u32, start: Start) -> Player {
-  var player = Player.new(seed, (60, 16))
-  match start {
-    :bolt => player.wait_for_bolt(2)
-    :passed_storm => while player.is_storming() { player.game.advance() }
-    :morning => player.sleep_until_morning()
-    :replay => {
-      player.sleep_until_morning()
-      _ = player.skip(noon)
-    }
-  }
-
-  player
-}
-
 // Each turn is a move that both players make, and then what one of them does after a stray q.
 test "a player who is asked about quitting, and goes on, has the same round as one who isn't" (
   seed: u32,
-  start: Start,
+  stage: Stage,
   turns: List<(Move, List<Move>)>,
 ) {
-  var asked = player_at(seed, start), unasked = player_at(seed, start)
+  var asked = Player.new(seed, (60, 16)), unasked = Player.new(seed, (60, 16))
+  asked.go_to(stage)
+  unasked.go_to(stage)
   for (move, meanwhile) in turns.first_items(8) {
     is_q = move is :key(choice) and other_keys[choice % other_keys.size] == "q"
     if not is_q { expect asked.make(move) == unasked.make(move) }

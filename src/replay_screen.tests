@@ -3,7 +3,7 @@ import colors { ColorSupport }
 import extra/tui
 import ./clock { Tick, noon, time_text }
 import ./fires { Fire }
-import ./game { dawn_of_round, wake_to }
+import ./game { wake_to }
 import ./morning { Morning, one_fire, with_only }
 import ./palette { Colors, Palette }
 import ./players { Player, at_dawn, down, left, right }
@@ -11,10 +11,8 @@ import ./replay { Replay, Story }
 import ./screens { Screen, Window, slope }
 
 // The replay of a fourth round, which has the most trees, with a scout sent to one of them.
-fn replay_at(seed: u32, window: Window, at: Tick) -> Player {
-  var player = Player.new(seed, window.size)
-  player.game = dawn_of_round(seed, 4)
-  player.game.help = none
+fn after_one_trip(seed: u32, window: Window, at: Tick) -> Player {
+  var player = at_dawn(seed, window.size, round: 4)
   root = player.morning().fires[1].root
   player.game.aim(root.bearing - 120, Int(root.ridge()) - 1)
   _ = player.press("2")
@@ -27,7 +25,7 @@ test "each tree's number is painted where it stands, and its line tells its stor
   window: Window,
   at: Tick,
 ) {
-  var player = replay_at(seed, window, at)
+  var player = after_one_trip(seed, window, at)
   (film, screen, lines) = (player.replay(), player.screen(), player.story_lines())
   expect film.stories.size >= 4 and screen.find("123456789").size == film.stories.size
   for index, story in film.stories {
@@ -60,7 +58,7 @@ test "the replay shows the air of the moment that it has reached" (
   window: Window,
   at: Tick,
 ) {
-  var player = replay_at(seed, window, at)
+  var player = after_one_trip(seed, window, at)
   air = player.replay().morning.air(at)
   screen = player.screen()
   expect screen.heading.trim().ends_with("replay {time_text(at)}")
@@ -176,7 +174,7 @@ test "a timeline turns at the sighting and at the ending, and the smoke is picke
 
 test "a tree whose black smoke was the first to show is listed with that time" {
   var player = Player.new(58)
-  while player.is_storming() { player.game.advance() }
+  player.go_to(:passed_storm)
   _ = player.skip(each(0, 600))
   _ = player.press("n")
   _ = player.skip(noon)
@@ -257,7 +255,7 @@ test "at any width and time, each cursor agrees with the clock and with the time
   drawn: Tick,
 ) {
   set_time_limit(120s)
-  var player = replay_at(seed, :smallest, 0)
+  var player = after_one_trip(seed, :smallest, 0)
   player.session.resize((columns, 16))
   film = player.replay()
 

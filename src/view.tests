@@ -20,8 +20,7 @@ test "each strike is on the screen when it enters the log, and its mark is there
 }
 
 test "the morning's clock runs, and wisps rise" {
-  var player = Player.new(1)
-  player.sleep_until_morning()
+  var player = at_dawn(1)
   expect player.look().contains("06:00")
   for _ in 0..30 { _ = player.wait() }
   expect player.look().contains("06:15") and player.look().contains("~")
@@ -30,7 +29,7 @@ test "the morning's clock runs, and wisps rise" {
 test "a screen of any size can be drawn" (columns: u8, rows: u8) {
   var player = Player.new(1, (Int(columns), Int(rows) / 4))
   _ = player.look()
-  player.sleep_until_morning()
+  player.go_to(:morning)
   _ = player.wait()
 }
 
@@ -143,7 +142,7 @@ test "n starts the next round only from the replay, and the season adds up" {
   first = player.replay().stories.size
 
   expect player.press("n").contains("Night 2")
-  player.sleep_until_morning()
+  player.go_to(:morning)
   expect player.look().count("ready") == 3
   screen = player.skip(clock.noon)
   expect screen.contains("season: 1 of {first + player.replay().stories.size}")
@@ -198,7 +197,7 @@ test "a flag stays on its strike through the morning, and is gone the next night
   player.wait_for_bolt(2)
   expect player.press("\r").count("!") == 1 and player.press("\r").count("!") == 0
   _ = player.press("\r")
-  player.sleep_until_morning()
+  player.go_to(:morning)
   expect player.look().count("!") == 1
   strikes = player.morning().strikes
   expect strikes.filter(strike => player.game.book.entry(strike.spot.bearing).is_flagged)
@@ -228,8 +227,7 @@ test "no keys, waits or window sizes break the game" (seed: u32, moves: List<Mov
 }
 
 test "a narrow window lists whole keys, and still says how to get help" {
-  var player = Player.new(1, (least_columns, least_rows))
-  player.sleep_until_morning()
+  var player = at_dawn(1, (least_columns, least_rows))
   expect player.look().lines().last()?.trim()
     == "enter send  b book  space pause  f fast  ? help  q quit"
 }
@@ -256,8 +254,7 @@ test "no words are cut off in any window that the game accepts" (
   expect not player.press(" ").contains("…") and not player.press("?").contains("…")
 
   // A fourth round has the most trees. Two scouts go to one, and the third to another ridge.
-  player.game = game.dawn_of_round(seed, 4)
-  player.game.help = none
+  player = at_dawn(seed, (columns, least_rows), round: 4)
   _ = player.skip(leaves)
   root = player.morning().fires[0].root
   player.aim_at(root)

@@ -36,7 +36,7 @@ test "letters stay through the morning and the replay, send nobody, and are gone
 
   _ = player.press("n")
   expect player.screen().marks().is_empty()
-  player.sleep_until_morning()
+  player.go_to(:morning)
   expect player.screen().scale.count("↑") == 14
 }
 
