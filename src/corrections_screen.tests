@@ -2,7 +2,7 @@
 import ./clock { noon }
 import ./crew { Scout }
 import ./land { Ridge }
-import ./players { after_busy_morning, after_pencilled_night, at_dawn, down, right, up }
+import ./players { after_busy_morning, after_pencilled_night, arrows_to, at_dawn, right, up }
 import ./screens { Window }
 
 test "the replay's book gives each strike its true ridge and its tree, wherever it's wound to" {
@@ -33,11 +33,9 @@ test "whatever is pencilled, the corrections agree with the replay's own list of
 ) {
   var player = at_dawn(seed, Window.smallest.size, round: 4)
   spots = player.morning().strikes.map(strike => strike.spot).sorted_by(spot => spot.bearing)
-  player.game.aim(-240, 0)
+  player.aim_at(0, :tamarack)
   for guess in guesses {
-    _ = player.press(
-      "\t" + (guess.map(ridge => down.repeat(3) + up.repeat(Int(ridge)) + "p") else "")
-    )
+    _ = player.press("\t" + (guess.map(ridge => arrows_to(ridge) + "p") else ""))
   }
 
   _ = player.skip(noon)
@@ -113,7 +111,7 @@ test "in the smallest window, scrolling reaches all of a fourth round, and the n
   // past its one fire, at 300°, which would keep a scout for longer.
   _ = player.press("\t".repeat(4))
   for _ in 0..5 {
-    _ = player.press(down.repeat(3) + "\tpw1\tw2\tw3")
+    _ = player.press(arrows_to(:cedar) + "\tpw1\tw2\tw3")
     _ = player.skip(min(150, noon - 1 - player.morning().now))
   }
 

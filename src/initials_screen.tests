@@ -29,11 +29,6 @@ test "a tree's number keeps its cell in the replay, and the initial goes left" {
   expect player.cells(8, 48, 49) == "A1"
 }
 
-fn Player.send_to(edit self, scout: Scout, target: Target) {
-  @game.aim(target.bearing - @game.sight.bearing, Int(target.ridge) - Int(@game.sight.ridge))
-  @game.send(scout)
-}
-
 // Where a scout's initial stands if nothing is in its way.
 fn lone_cell(screen: Screen, day: Morning, target: Target) -> (Int, Int) {
   var canvas = Picture.new(screen.columns, screen.picture.size), alone = copy day
@@ -83,7 +78,8 @@ test "however scouts crowd together, each has one initial, as near to its place 
   for turn, offset in offsets {
     scout = Scout.all[(Int(first) + turn) % 3]
     target = Target { bearing: max(middle + offset, 0), ridge: root.ridge() }
-    player.send_to(scout, target)
+    player.aim_at(target.bearing, target.ridge)
+    player.game.send(scout)
     trips.push((scout, target))
     expect_initials(player.screen(), dawn, trips)
   }
@@ -96,17 +92,19 @@ test "however scouts crowd together, each has one initial, as near to its place 
 test "a displaced initial passes over that of a scout who was sent later" {
   var player = at_dawn(12)
   for (scout, bearing) in [(Scout.ada, 120), (Scout.bo, 120), (Scout.cruz, 117)] {
-    player.send_to(scout, Target { bearing, ridge: :cedar })
+    player.aim_at(bearing, :cedar)
+    player.game.send(scout)
   }
 
-  player.game.aim(60, 0)
+  player.aim_at(177, :cedar)
   [(column, row)] = player.screen().find("A") else panic("there isn't one A")
   expect player.cells(row + 2, column - 1, column + 1) == "BCA"
 }
 
 test "at the left edge, a displaced initial goes right" {
   var player = at_dawn(12)
-  for scout in Scout.all { player.send_to(scout, Target { bearing: 0, ridge: :cedar }) }
+  player.aim_at(0, :cedar)
+  _ = player.press("123")
   [(_, row)] = player.screen().find("A") else panic("there isn't one A")
   expect player.cells(row + 2, 1, 4) == "AB]C"
 }

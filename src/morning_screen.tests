@@ -35,7 +35,7 @@ test "until the sun reaches its root, no cell of the screen tells smoke from mis
   expect smoky.air(now).smoke.size > misty.air(now).smoke.size
 
   // The sight is on it, in case that gives anything away.
-  player.game.aim(root.bearing - 120, Int(root.ridge()) - 1)
+  player.aim_at(root.bearing, root.ridge())
   frames = [smoky, misty].map(twin => {
     wake_to(edit player.game, twin)
     _ = player.skip(now)

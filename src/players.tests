@@ -4,10 +4,11 @@ import extra/tui
 import ./clock { noon }
 import ./crew { Scout }
 import ./game { Game }
-import ./land { Ridge, Spot }
+import ./land { Bearing, Ridge }
 import ./morning { Morning }
 import ./replay { Replay }
 import ./screens { Screen }
+import ./storm { bearings }
 import ./view
 
 pub data Player { game: Game, session: ui.Session }
@@ -84,10 +85,47 @@ pub fn Player.skip(edit self, ticks: Int) -> Text {
   @look()
 }
 
-// Aims by keys alone.
-pub fn Player.aim_at(edit self, spot: Spot) {
-  while @game.sight.bearing != spot.bearing { _ = @press("\t") }
-  _ = @press(down.repeat(3) + up.repeat(Int(spot.ridge())))
+// The bearings of the strikes that have been shown this round.
+fn Player.strikes(self) -> List<Bearing> {
+  match @game.phase {
+    :night(_, storm) => bearings(storm.log)
+    :morning(day) => bearings(day.strikes)
+    :replay(film) => bearings(film.morning.strikes)
+  }
+}
+
+// The bearing of the strike that the screen gives these degrees.
+fn Player.strike_at(self, degrees: Int) -> Bearing {
+  @strikes().first_where(bearing => 210 + bearing / 2 == degrees)
+    else panic("nothing was struck at {degrees}°")
+}
+
+pub fn Player.mark(edit self, degrees: Int) -> Text {
+  bearing = @strike_at(degrees)
+  @screen().mark_at(bearing)
+}
+
+// These take the sight to a ridge from any other.
+pub fn arrows_to(ridge: Ridge) -> Text { down.repeat(3) + up.repeat(Int(ridge)) }
+
+// A test aims by this, unless it's about the keys that aim. It reaches a strike as a player would,
+// by Tab and the arrows. The keys can't reach every other bearing, so there it moves the sight
+// itself.
+pub fn Player.aim_at(edit self, bearing: Bearing, ridge: Ridge) {
+  if @strikes().has(bearing) {
+    while @game.sight.bearing != bearing { _ = @press("\t") }
+    _ = @press(arrows_to(ridge))
+  } else {
+    @game.aim(bearing - @game.sight.bearing, Int(ridge) - Int(@game.sight.ridge))
+  }
+}
+
+// For a trip that's written out as a player would tell it. This aims at the strike at these
+// degrees, turns right by so many presses, or left if that's negative, and presses the scout's
+// number.
+pub fn Player.send(edit self, scout: Scout, degrees: Int, turns: Int, ridge: Ridge) {
+  @aim_at(@strike_at(degrees), ridge)
+  _ = @press((if turns < 0 { left } else { right }).repeat(turns.abs()) + "{Int(scout) + 1}")
 }
 
 pub fn Player.replay(self) -> Replay {
@@ -103,20 +141,6 @@ pub fn Player.story_lines(edit self) -> List<Text> {
 // Goes on, without drawing, until this bolt has begun. They count from 1.
 pub fn Player.wait_for_bolt(edit self, number: Int) {
   while @logged() < number { @game.advance() }
-}
-
-// The mark of the strike that the screen gives these degrees.
-pub fn Player.mark(edit self, degrees: Int) -> Text {
-  strikes = match @game.phase {
-    :night(_, storm) => storm.log
-    :morning(day) => day.strikes
-    :replay(film) => film.morning.strikes
-  }
-
-  strike = strikes.first_where(one => 210 + one.spot.bearing / 2 == degrees)
-    else panic("nothing was struck at {degrees}°")
-  bearing = strike.spot.bearing
-  @screen().mark_at(bearing)
 }
 
 // Round 1 of seed 9, paused at dawn. It has 307° pencilled as Cedar, 264° as Granite and flagged,
@@ -154,14 +178,6 @@ pub fn Player.read_book(edit self) -> List<Text> {
 fn book_rows(screen: Str) -> List<Text> {
   lines = screen.lines()
   lines[..lines.size - 1].map(line => line.replace("┃", "").words().list().join(" "))
-}
-
-// Tabs to the strike at these degrees, turns by so many presses, and sends a scout to a ridge.
-pub fn Player.send(edit self, scout: Scout, degrees: Int, turns: Int, ridge: Ridge) {
-  _ = @press("\t")
-  while 210 + @game.sight.bearing / 2 != degrees { _ = @press("\t") }
-  turn = (if turns < 0 { left } else { right }).repeat(turns.abs())
-  _ = @press(turn + down.repeat(3) + up.repeat(Int(ridge)) + "{Int(scout) + 1}")
 }
 
 // Round 1 of seed 9 at this tick of its morning, with as many of these trips as have left.

@@ -14,7 +14,7 @@ import ./screens { Screen, Window, slope }
 fn after_one_trip(seed: u32, window: Window, at: Tick) -> Player {
   var player = at_dawn(seed, window.size, round: 4)
   root = player.morning().fires[1].root
-  player.game.aim(root.bearing - 120, Int(root.ridge()) - 1)
+  player.aim_at(root.bearing, root.ridge())
   _ = player.press("2")
   _ = player.skip(noon + at)
   player
@@ -78,7 +78,7 @@ fn morning_screen(
   wake_to(edit player.game, with_only(day, lit))
 
   // The sight goes to the far side, where its brackets can't cover the first puff.
-  player.game.aim(if day.fires[0].root.bearing < 120 { 240 } else { -240 }, 0)
+  player.aim_at(if day.fires[0].root.bearing < 120 { 239 } else { 0 }, :tamarack)
   _ = player.skip(now)
   frame = with Palette = Colors { is_true_color: palette is :true_color } { player.frame() }
   var display = tui.Display.new(tui.Modes { palette })
@@ -192,7 +192,8 @@ test "a tree whose black smoke was the first to show is listed with that time" {
 test "a tree that's put out before any smoke shows is never visible, and has no black smoke" {
   var player = at_dawn(58)
   _ = player.skip(each(0, 119))
-  player.aim_at(player.morning().fires[2].root)
+  root = player.morning().fires[2].root
+  player.aim_at(root.bearing, root.ridge())
   expect player.press("1").contains("Due at 294° on Far Divide")
   _ = player.skip(noon)
   expect player.story_lines()[2].starts_with("3 294° Far Divide never visible Ada got it ")

@@ -5,7 +5,7 @@ import ./fires { Fire }
 import ./game { wake_to }
 import ./land { Ridge, Spot }
 import ./morning { Morning, one_fire, with_fires }
-import ./players { at_dawn, down, up }
+import ./players { arrows_to, at_dawn, down }
 import ./screens { Window }
 
 type Order = send(Scout) | send_anyone | aim(Ridge) | wait(u8) | wait_for_next(Early)
@@ -64,7 +64,7 @@ test "the keys send just the scouts who are back, and the screen says who they a
         chosen = Scout.all.min_by(scout => max(errands[Int(scout)].due(now), now))
       }
       :aim(next) => {
-        _ = player.press(down.repeat(3) + up.repeat(Int(next)))
+        _ = player.press(arrows_to(next))
         ridge = next
       }
       :wait(count) => ticks = count
@@ -127,7 +127,7 @@ test "whatever a refusal says of a scout's return comes true" (
   var player = at_dawn(1, Window.smallest.size), refusals = List<Text>()
   wake_to(edit player.game, morning_with([each(none, some(runs_at)); 4]))
   _ = player.skip(leaves)
-  _ = player.press(down + up.repeat(Int(ridge)) + "1")
+  _ = player.press(arrows_to(ridge) + "1")
   trip = player.morning().crew.trips[0]
   for at in [leaves, trip.arrives() - 1, trip.arrives(), trip.turns_back(), trip.returns() - 1] {
     _ = player.skip(at - player.morning().now)
@@ -174,7 +174,7 @@ test "the brackets and the scout's initial stand at the ground that's searched" 
   var player = at_dawn(seed, window.size)
   day = player.morning()
   root = day.fires[0].root
-  player.game.aim(root.bearing - 120, Int(root.ridge()) - 1)
+  player.aim_at(root.bearing, root.ridge())
   _ = player.press("3")
   screen = player.screen()
   (left, right) = (screen.column(root.bearing - 7), screen.column(root.bearing + 7))

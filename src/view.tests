@@ -83,7 +83,7 @@ test "a scout who is out refuses, until the time that the screen gave" {
 test "a scout reports a fire on arriving, and not before" {
   var player = at_dawn(1)
   root = player.morning().fires[0].root
-  player.aim_at(root)
+  player.aim_at(root.bearing, root.ridge())
   _ = player.press("\r")
   expect not player.skip(crew.walk_time(root.ridge()) - 1).contains("Put out")
   expect player.skip(1).contains("Put out a smoldering tree")
@@ -92,7 +92,7 @@ test "a scout reports a fire on arriving, and not before" {
 test "the replay lists every tree, with when it first showed and how it ended" {
   var player = at_dawn(1)
   root = player.morning().fires[0].root
-  player.aim_at(root)
+  player.aim_at(root.bearing, root.ridge())
   _ = player.press("3")
   screen = player.skip(clock.noon)
   count = player.replay().stories.size
@@ -136,7 +136,8 @@ test "Space stops the clock, but scouts can still be sent" {
 test "n starts the next round only from the replay, and the season adds up" {
   var player = at_dawn(1)
   expect player.press("nf").contains("Morning 1")
-  player.aim_at(player.morning().fires[0].root)
+  root = player.morning().fires[0].root
+  player.aim_at(root.bearing, root.ridge())
   _ = player.press("\r")
   expect not player.skip(clock.noon).contains("FAST")
   first = player.replay().stories.size
@@ -257,7 +258,7 @@ test "no words are cut off in any window that the game accepts" (
   player = at_dawn(seed, (columns, least_rows), round: 4)
   _ = player.skip(leaves)
   root = player.morning().fires[0].root
-  player.aim_at(root)
+  player.aim_at(root.bearing, root.ridge())
   expect not player.press(" 12" + (if root.ridge() is :cedar { up } else { down }) + "33")
     .contains("…")
   expect not player.skip(130).contains("…")
