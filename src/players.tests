@@ -4,11 +4,11 @@ import extra/tui
 import ./clock { noon }
 import ./crew { Scout }
 import ./game { Game }
-import ./land { Bearing, Ridge }
+import ./land { Bearing, Land, Ridge }
 import ./morning { Morning }
 import ./replay { Replay }
 import ./screens { Screen }
-import ./storm { bearings }
+import ./storm { Flash, bearings }
 import ./view
 
 pub data Player { game: Game, session: ui.Session }
@@ -59,6 +59,18 @@ pub fn Player.wait(edit self) -> Text {
 
 pub fn Player.logged(self) -> Int {
   if @game.phase is :night(_, storm) { storm.log.size } else { 0 }
+}
+
+pub fn Player.flash(self) -> Flash? {
+  if @game.phase is :night(_, night) { night.flash() } else { none }
+}
+
+pub fn Player.land(self) -> Land {
+  match @game.phase {
+    :night(country, _) => country
+    :morning(day) => day.land
+    :replay(film) => film.morning.land
+  }
 }
 
 pub fn Player.is_storming(self) -> Bool { @game.phase is :night(_, storm) and not storm.is_over() }
@@ -212,3 +224,6 @@ pub fn Player.read_trips(edit self) -> Text {
   book = @read_book()
   book[(book.find("Trips") else panic("there's no list of trips")) + 1..].join(" ")
 }
+
+// Something that a generated player does. Each test says what the numbers choose.
+pub type Move = key(u8) | idle(u8) | resize(u8, u8)

@@ -1,7 +1,58 @@
-// Rule 14: the screen tells each bolt's ridge, in words if the window is low.
-import ./land { Land, Ridge }
+// Rule 14 on the screen: where each bolt ends, and the words that name its ridge in a low window.
+import ./land { Land, Ridge, Spot }
 import ./players { Player }
-import ./screens { Screen, star }
+import ./screens { Screen, Window, horizon, slope, star, upright }
+
+test "the end of each bolt tells which ridge it struck" (seed: u32, window: Window) {
+  var player = Player.new(seed, window.size)
+  country = player.land()
+  while player.is_storming() {
+    if player.flash() is some(flash) and flash.age == 0 {
+      expect_end_at(player.screen(), country, flash.strike.spot)
+    }
+
+    player.game.advance()
+  }
+}
+
+fn expect_end_at(screen: Screen, country: Land, spot: Spot) {
+  (column, row) = screen.bolt_end()
+  shares =
+    List.filled_by(screen.picture.size, at => screen.eighths_of(country, spot.ridge(), column, at))
+  ground = slope(spot, country.height(spot))
+  if spot.depth >= 8 and ground < horizon(country, Spot { ..spot, depth: spot.depth / 8 * 8 - 1 }) {
+    // It goes down its own ridge as far as the crest in front, and no further.
+    expect screen.find("{star}").is_empty() and shares.find_last_where(share => share > 0) == row
+    return
+  }
+
+  // The star's cell is mostly its own ridge, if any is, and no such cell is nearer to the strike.
+  expect screen.find("{star}") == [(column, row)]
+  enough = min(5, shares.max() else panic("there are rows"))
+  expect shares[row] >= enough
+  for at, share in shares {
+    if share >= enough {
+      expect (at - screen.row(ground)).abs() >= (row - screen.row(ground)).abs()
+    }
+  }
+}
+
+test "these bolts end on the ridge that they struck, and not on the one in front" {
+  (seed, number, ridge, end) = each(
+    (39, 2, Ridge.tamarack, star),
+    (0, 6, Ridge.divide, upright),
+    // This one is in a dip of the nearest ridge, where there's no crest to come down behind.
+    (25, 5, Ridge.cedar, star),
+  )
+
+  var player = Player.new(u32(seed))
+  player.wait_for_bolt(number)
+  screen = player.screen()
+  (column, row) = screen.bolt_end()
+  expect player.flash()?.strike.spot.ridge() == ridge
+  expect screen.picture[row][column].glyph == end
+  expect screen.eighths_of(player.land(), ridge, column, row) > 0
+}
 
 test "a low window names the latest bolt's ridge until the storm has passed, and pencils nothing" {
   (columns, rows) = each((80, 16), (60, 16), (80, 23))
@@ -66,7 +117,7 @@ test "in any window, the screen tells each bolt's ridge and no other" (
   rows: Rows,
 ) {
   var player = Player.new(seed)
-  :night(country, _) = copy player.game.phase else panic("a round opens at night")
+  country = player.land()
   for number in 1..=13 {
     player.wait_for_bolt(number)
     :night(_, night) = player.game.phase else panic("it's still night")

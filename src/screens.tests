@@ -104,6 +104,14 @@ pub fn Screen.crest_row(self, land: Land, bearing: Int, ridge: Ridge) -> Int {
   @row(horizon(land, Spot { bearing, depth: 8 * Int(ridge) + 7 }))
 }
 
+// Whether the picture's crests are those of this land.
+pub fn Screen.shows_ridges(self, land: Land) -> Bool {
+  crests = @find("▁▂▃▄▅▆▇")
+  crests.size >= 2 * @columns and crests.all(((column, row)) => {
+    Ridge.all.any(ridge => @crest_row(land, @bearing(column), ridge) == row)
+  })
+}
+
 // How many eighths of a cell show this ridge, which is what lies between its crest and the one in
 // front.
 pub fn Screen.eighths_of(self, land: Land, ridge: Ridge, column: Int, row: Int) -> Int {

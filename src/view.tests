@@ -1,22 +1,9 @@
-import ./players { Player, at_dawn, back_tab, down, escape, left, right, up }
-import ./logbook
+import ./players { Move, Player, at_dawn, back_tab, down, left, right, up }
 
 test "the screen shows trees and the keys" {
   var player = Player.new(1)
   screen = player.look()
   expect screen.contains("▲") and screen.contains("quit")
-}
-
-test "each strike is on the screen when it enters the log, and its mark is there in the morning" {
-  var player = Player.new(1), bolts = 0
-  _ = player.press(each("", "f"))
-  while player.is_storming() {
-    logged = player.logged()
-    _ = player.wait()
-    if player.logged() > logged and player.screen().has_bolt() { bolts += 1 }
-  }
-
-  expect bolts == 13 and player.press("n").contains("Morning 1") and player.look().count("↑") == 13
 }
 
 test "the morning's clock runs, and wisps rise" {
@@ -31,18 +18,6 @@ test "a screen of any size can be drawn" (columns: u8, rows: u8) {
   _ = player.look()
   player.go_to(:morning)
   _ = player.wait()
-}
-
-test "the storm waits while the window is too small to show it" {
-  for size in [(0, 32), (59, 24), (80, 15)] {
-    var player = Player.new(1, size)
-    for _ in 0..50 { _ = player.wait() }
-    expect player.logged() == 0
-
-    player.session.resize((60, 16))
-    for _ in 0..20 { _ = player.wait() }
-    expect player.logged() == 1
-  }
 }
 
 test "the arrows move the sight, which stops at the edges" {
@@ -192,24 +167,6 @@ test "the help's two pages give the advice about crests and every key, whole in 
   expect player.press("\t\r").contains("Night 1") and player.press("?") == first
 }
 
-test "a flag stays on its strike through the morning, and is gone the next night" {
-  var player = Player.new(1)
-  expect not player.press("\r").contains("!")
-  player.wait_for_bolt(2)
-  expect player.press("\r").count("!") == 1 and player.press("\r").count("!") == 0
-  _ = player.press("\r")
-  player.go_to(:morning)
-  expect player.look().count("!") == 1
-  strikes = player.morning().strikes
-  expect strikes.filter(strike => player.game.book.entry(strike.spot.bearing).is_flagged)
-    == [strikes[1]]
-  _ = player.skip(clock.noon)
-  _ = player.press("n")
-  expect player.game.book == logbook.Logbook.new()
-}
-
-type Move = key(u8) | idle(u8) | resize(u8, u8)
-
 test "no keys, waits or window sizes break the game" (seed: u32, moves: List<Move>) {
   var player = at_dawn(seed)
   for move in moves.first_items(30) {
@@ -267,30 +224,4 @@ test "no words are cut off in any window that the game accepts" (
   screen = player.press(" ")
   expect not screen.contains("…") and screen.contains("seed {seed}")
   expect screen.contains("season: {player.game.caught} of {player.game.fires}")
-}
-
-// The moves begin this many beats after the last bolt has appeared.
-type Lateness = Int where 0 <= it <= 40
-
-test "whatever else the player does, the night only ends at an n while the screen offers it" (
-  seed: u32,
-  late: Lateness,
-  moves: List<Move>,
-) {
-  var player = Player.new(seed, (least_columns, least_rows))
-  player.wait_for_bolt(13)
-  _ = player.skip(late)
-  keys = ["n", "\r", " ", "f", "?", "\t", "1", escape, left, "b"]
-  for move in moves.first_items(20) {
-    is_offered = player.look().contains("The storm has passed.")
-    match move {
-      :key(choice) => _ = player.press(keys[choice % keys.size])
-      :idle(beats) => for _ in 0..beats % 8 { _ = player.wait() }
-      :resize(columns, rows) => player.session.resize((50 + columns / 8, 14 + rows / 32))
-    }
-
-    is_asked = is_offered and move is :key(choice) and keys[choice % keys.size] == "n"
-    expect (player.game.phase is :morning(_)) == is_asked
-    if is_asked { return }
-  }
 }

@@ -1,7 +1,32 @@
 // Writing in the logbook: the keys, the marks on the scale, and the sight's line.
 import ./clock { noon }
+import ./logbook { Logbook }
 import ./players { Player, after_pencilled_night, at_dawn, back_tab, down, right, up }
-import ./screens { Window }
+import ./screens { Window, columns_with }
+
+test "a flag is under the bolt that was flagged" (seed: u32, window: Window) {
+  var player = Player.new(seed, window.size)
+  player.wait_for_bolt(3)
+  _ = player.press("\r")
+  screen = player.screen()
+  expect columns_with(screen.scale, "!") == [screen.bolt_end().0]
+}
+
+test "a flag stays on its strike through the morning, and is gone the next night" {
+  var player = Player.new(1)
+  expect not player.press("\r").contains("!")
+  player.wait_for_bolt(2)
+  expect player.press("\r").count("!") == 1 and player.press("\r").count("!") == 0
+  _ = player.press("\r")
+  player.go_to(:morning)
+  expect player.look().count("!") == 1
+  strikes = player.morning().strikes
+  expect strikes.filter(strike => player.game.book.entry(strike.spot.bearing).is_flagged)
+    == [strikes[1]]
+  _ = player.skip(noon)
+  _ = player.press("n")
+  expect player.game.book == Logbook.new()
+}
 
 test "at night 1 to 4 pencil the last strike's ridge, which another replaces and the same rubs out" {
   var player = Player.new(9)
