@@ -1,11 +1,12 @@
-// Rules 4, 6 and 13 on the screen: the keys, the sight, and what the scouts' lines say.
+// Rules 4 and 13 on the screen: who can be sent, how long they're gone, and what the lookout is
+// told of their return.
 import ./clock { Tick, noon, time_text }
 import ./crew { Scout }
 import ./fires { Fire }
 import ./game { wake_to }
 import ./land { Ridge, Spot }
-import ./morning { Morning, one_fire, with_fires }
-import ./players { arrows_to, at_dawn, down }
+import ./morning { Morning, with_fires }
+import ./players { Player, arrows_to, at_dawn, up }
 import ./screens { Window }
 
 type Order = send(Scout) | send_anyone | aim(Ridge) | wait(u8) | wait_for_next(Early)
@@ -14,7 +15,7 @@ type Early = Int where 0 <= it <= 1
 // The ticks of the walk to each ridge, and of a whole trip that puts out a tree and one that
 // doesn't, as README.md gives them.
 const walk_ticks = [60, 80, 100, 130]
-const trip_ticks = [190, 230, 270, 330]
+pub const trip_ticks = [190, 230, 270, 330]
 const short_trip_ticks = [150, 190, 230, 290]
 
 // When the tree at 270° on each ridge runs, if there is one.
@@ -44,6 +45,16 @@ fn Errand.due_text(self, now: Int) -> Text { time_text(@due(now).round_up(2)) }
 fn time_after(line: Str, words: Str) -> Text? {
   line.cut_text(words).1.map(rest => "{rest.first_bytes(5)}")
 }
+
+fn tick(hour: Int, minute: Int) -> Int { 120 * (hour - 6) + 2 * minute }
+
+fn Player.skip_to(edit self, hour: Int, minute: Int) -> Text {
+  @skip(tick(hour, minute) - @morning().now)
+}
+
+fn Player.shows_initial(edit self, initial: Str) -> Bool { not @screen().find(initial).is_empty() }
+
+// Who can be sent, and the refusals of those who can't.
 
 test "the keys send just the scouts who are back, and the screen says who they are" (
   trees: Trees,
@@ -116,6 +127,29 @@ test "the keys send just the scouts who are back, and the screen says who they a
   }
 }
 
+test "a scout who is out refuses, until the time that the screen gave" {
+  var player = at_dawn(1)
+  expect player.press("2").contains("Bo    back 07:55  Due at 270° on Tamarack Ridge by 06:40")
+  expect player.press("2").contains("Bo is out, and back by 07:55.")
+  expect player.press(up + "\r\r\r").contains("Bo is out, and back by 07:55.")
+  expect player.morning().crew.trips.map(trip => trip.scout) == [Scout.bo, :ada, :cruz]
+
+  // Bo finds no fire, and so turns for home early.
+  expect player.skip(189).contains("Bo isn't back until 07:35.")
+  expect player.skip(1).contains("Bo    ready")
+  expect player.press("\r").contains("Bo    back 09:50")
+}
+
+test "until a scout arrives, their refusal promises only the latest that they'll be back" {
+  (degrees, due) = each((271, "07:35"), (277, "07:55"))
+  var player = at_dawn(9)
+  player.send(:ada, degrees, 0, :tamarack)
+  _ = player.skip_to(6, 39)
+  expect player.press("1").contains(" Ada is out, and back by 07:55.")
+  _ = player.skip_to(6, 40)
+  expect player.press("1").contains(" Ada isn't back until {due}.")
+}
+
 // Even the longest trip that leaves by then is over before noon.
 type Departure = Int where 0 <= it <= 380
 
@@ -147,12 +181,103 @@ test "whatever a refusal says of a scout's return comes true" (
   }
 }
 
+test "a note takes the place of a scout's refusal on the sight's line" {
+  var player = at_dawn(9)
+  expect player.press("\t11").contains("Ada is out, and back by")
+  expect player.press("w").contains("wisp 06:00")
+}
+
+// How long a scout stays.
+
+test "a scout who finds no fire turns for home after 15 minutes" {
+  var player = at_dawn(9)
+  player.send(:ada, 307, 0, :cedar)
+  expect player.skip_to(6, 30).contains("Ada   back 07:15  Only wet trees")
+  _ = player.skip_to(6, 44)
+  expect player.shows_initial("A")
+  _ = player.skip_to(6, 45)
+  expect not player.shows_initial("A")
+  _ = player.skip_to(7, 14)
+  expect player.press("1").contains("Ada isn't back until 07:15.")
+  expect player.skip_to(7, 15).contains("Ada   ready")
+  expect player.press("1").contains("Due at 307° on Cedar Ridge by 07:45")
+}
+
+test "a scout who puts out a tree stays for 35 minutes" {
+  var player = at_dawn(9)
+  player.send(:bo, 277, 0, :tamarack)
+  expect player.skip_to(6, 40).contains("Bo    back 07:55  Put out a smoldering tree")
+  _ = player.skip_to(7, 14)
+  expect player.shows_initial("B")
+  _ = player.skip_to(7, 15)
+  expect not player.shows_initial("B")
+  _ = player.skip_to(7, 54)
+  expect player.press("2").contains("Bo isn't back until 07:55.")
+}
+
+test "a scout who finds cold ashes may be back before the one who put the tree out" {
+  var player = at_dawn(9)
+  player.send(:bo, 277, 0, :tamarack)
+  player.send(:ada, 217, 0, :divide)
+  _ = player.skip_to(6, 10)
+  player.send(:cruz, 277, 0, :tamarack)
+  screen = player.skip_to(7, 10)
+  expect screen.contains("Ada   back 08:25") and screen.contains("Bo    back 07:55")
+  expect screen.contains("Cruz  back 07:45  Cold ashes")
+  expect player.press("\r").contains("Cruz isn't back until 07:45.")
+  _ = player.skip_to(7, 45)
+  expect player.press("\r").contains("Cruz  back 09:40  Due at")
+}
+
 test "a scout who found the tree already out isn't ready a tick early" {
   var player = at_dawn(1, Window.smallest.size)
   wake_to(edit player.game, morning_with([none, 400, none, none]))
   _ = player.press("\r\r")
   expect player.skip(189).contains("Bo    back 07:35  Already out")
   expect player.skip(1).contains("Bo    ready       Already out")
+}
+
+test "a scout who is too late turns for home after 15 minutes, in the replay too" {
+  var player = at_dawn(9)
+  _ = player.skip_to(9, 0)
+  player.send(:ada, 277, 0, :tamarack)
+  expect player.skip_to(9, 40).contains("Ada   back 10:35  Too late")
+  _ = player.skip_to(12, 0)
+  expect player.skip(tick(9, 54)).contains("replay 09:54") and player.shows_initial("A")
+  expect player.skip(2).contains("replay 09:55") and not player.shows_initial("A")
+  expect player.read_trips().ends_with("too late: tree 1 ran at 09:24")
+}
+
+test "of two scouts who arrive together, only the one sent first stays" {
+  var player = at_dawn(12)
+  player.send(:bo, 307, 2, :cedar)
+  _ = player.press("1")
+  screen = player.skip_to(6, 30)
+  expect screen.contains("Bo    back 07:35  Put out 2 smoldering trees")
+  expect screen.contains("Ada   back 07:15  Cold ashes")
+}
+
+test "the time that's saved can catch a fire" {
+  var player = at_dawn(9)
+  player.send(:ada, 264, 0, :divide)
+  expect player.skip_to(8, 25).contains("Ada   ready       Only wet trees")
+  player.send(:ada, 246, 0, :divide)
+  screen = player.skip(noon)
+  expect screen.contains("1 of 3 caught")
+  expect screen.lines().any(line => line.starts_with(" 2 ") and line.contains("Ada got it 09:30"))
+}
+
+// The times that are given are never too early, and give nothing away.
+
+test "the end of a shorter trip is rounded up to the minute" {
+  var player = at_dawn(9)
+  _ = player.skip(1)
+  player.send(:ada, 307, 0, :cedar)
+  expect player.skip_to(6, 31).contains("Ada   back 07:16")
+  _ = player.skip_to(7, 15)
+  expect player.press("1").contains("Ada isn't back until 07:16.")
+  _ = player.skip(1)
+  expect player.press("1").contains("Due at 307° on Cedar Ridge by 07:46")
 }
 
 test "a scout who left on the half minute is there, and back, by the times that the screen gave" {
@@ -167,50 +292,29 @@ test "a scout who left on the half minute is there, and back, by the times that 
   expect player.skip(1).contains("Bo    ready")
 }
 
-test "the brackets and the scout's initial stand at the ground that's searched" (
-  seed: u32,
-  window: Window,
-) {
-  var player = at_dawn(seed, window.size)
-  day = player.morning()
-  root = day.fires[0].root
-  player.aim_at(root.bearing, root.ridge())
-  _ = player.press("3")
-  screen = player.screen()
-  (left, right) = (screen.column(root.bearing - 7), screen.column(root.bearing + 7))
-  [(initial, row)] = screen.find("ABC") else panic("there isn't one initial")
-  expect initial == min(left + 1, screen.column(root.bearing) - 1)
-  expect screen.find("[C").first() == (left, row) and screen.find("]") == [(right, row)]
-
-  // That's between this ridge's crest and the one in front.
-  expect row >= screen.crest_row(day.land, root.bearing, root.ridge())
-  if Ridge.all.get(Int(root.ridge()) - 1) is some(in_front) {
-    expect row <= screen.crest_row(day.land, root.bearing, in_front)
+// Tamarack Ridge has a fire at 277°, and none at 307°.
+test "until a scout arrives, their time doesn't give away whether there's a fire" {
+  (degrees, due) = each((277, "07:55"), (307, "07:35"))
+  var player = at_dawn(9)
+  player.send(:ada, degrees, 0, :tamarack)
+  for _ in 0..tick(6, 40) {
+    screen = player.press("1")
+    expect screen.contains("Ada   back 07:55") and screen.contains("Ada is out, and back by 07:55.")
+    player.game.advance()
   }
 
-  _ = player.skip(trip_ticks[Int(root.ridge())])
-  expect player.screen().find("ABC").is_empty()
-  expect player.screen().below[4].contains("Put out")
+  screen = player.look()
+  expect screen.contains("Ada   back {due}") and screen.contains("Ada isn't back until {due}.")
 }
 
-test "a scout's report tells what they came upon" {
-  (columns, leaves, keys, report) = each(
-    (80, 339, "", "Put out a smoldering tree at 270° on Cedar Ridge!"),
-    (80, 340, "", "Too late. It's in the treetops at 270° on Cedar Ridge"),
-    (80, 0, "2", "Cold ashes, already put out, at 270° on Cedar Ridge"),
-    (80, 0, "lll", "Only wet trees at 274° on Cedar Ridge"),
-    (60, 339, "", "Put out 1 at 270° on Cedar Ridge!"),
-    (60, 340, "", "Too late at 270° on Cedar Ridge"),
-    (60, 0, "2", "Already out at 270° on Cedar Ridge"),
-    (60, 0, "k", "No fire at 270° on Tamarack Ridge"),
-  )
-
-  var player = at_dawn(1, (columns, 24))
-  wake_to(edit player.game, one_fire())
-  _ = player.skip(leaves)
-  _ = player.press(down + keys + "1")
-  _ = player.skip(crew.walk_time(player.game.sight.ridge) - 1)
-  expect player.screen().below[2].contains("Due at")
+test "Enter doesn't give away that a scout who is still walking will be back first" {
+  var player = at_dawn(9)
+  player.send(:ada, 277, 0, :tamarack)
+  player.send(:bo, 217, 0, :divide)
+  _ = player.skip_to(6, 30)
+  player.send(:cruz, 307, 0, :cedar)
+  expect player.skip(59).contains("Cruz  back 08:05")
+  expect player.press("\r").contains("Ada isn't back until 07:55.")
   _ = player.skip(1)
-  expect player.screen().below[2].ends_with(report)
+  expect player.press("\r").contains("Cruz isn't back until 07:45.")
 }

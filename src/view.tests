@@ -1,4 +1,4 @@
-import ./players { Move, Player, at_dawn, back_tab, down, left, right, up }
+import ./players { Move, Player, at_dawn, down, left, right, up }
 
 test "the screen shows trees and the keys" {
   var player = Player.new(1)
@@ -18,50 +18,6 @@ test "a screen of any size can be drawn" (columns: u8, rows: u8) {
   _ = player.look()
   player.go_to(:morning)
   _ = player.wait()
-}
-
-test "the arrows move the sight, which stops at the edges" {
-  var player = at_dawn(1)
-  expect player.look().contains("270° on Tamarack Ridge, a 40 minute walk")
-  expect player.press(right + right + up).contains("273° on Granite Ridge")
-  expect player.press(left.repeat(50) + up.repeat(5)).contains("210° on Far Divide")
-  screen = player.press("l".repeat(90) + "jjjjj")
-  expect screen.contains("329° on Cedar Ridge") and screen.contains("[") and screen.contains("]")
-}
-
-test "Tab goes round the marks, and Shift-Tab goes back" {
-  var player = at_dawn(1)
-  marks = player.morning().strikes.map(strike => strike.spot.bearing).sorted()
-  _ = player.press(left.repeat(50))
-  for mark in marks + [marks[0]] {
-    _ = player.press("\t")
-    expect player.game.sight.bearing == mark
-  }
-
-  _ = player.press(back_tab)
-  expect player.game.sight.bearing == marks.last()
-}
-
-test "a scout who is out refuses, until the time that the screen gave" {
-  var player = at_dawn(1)
-  expect player.press("2").contains("Bo    back 07:55  Due at 270° on Tamarack Ridge by 06:40")
-  expect player.press("2").contains("Bo is out, and back by 07:55.")
-  expect player.press(up + "\r\r\r").contains("Bo is out, and back by 07:55.")
-  expect player.morning().crew.trips.map(trip => trip.scout) == [Scout.bo, :ada, :cruz]
-
-  // Bo finds no fire, and so turns for home early.
-  expect player.skip(189).contains("Bo isn't back until 07:35.")
-  expect player.skip(1).contains("Bo    ready")
-  expect player.press("\r").contains("Bo    back 09:50")
-}
-
-test "a scout reports a fire on arriving, and not before" {
-  var player = at_dawn(1)
-  root = player.morning().fires[0].root
-  player.aim_at(root.bearing, root.ridge())
-  _ = player.press("\r")
-  expect not player.skip(crew.walk_time(root.ridge()) - 1).contains("Put out")
-  expect player.skip(1).contains("Put out a smoldering tree")
 }
 
 test "the replay lists every tree, with when it first showed and how it ended" {

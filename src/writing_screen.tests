@@ -140,12 +140,6 @@ test "w goes to the nearest strike within three degrees, and to the lower one on
   expect player.sight_line().ends_with("wisp 06:00")
 }
 
-test "a note takes the place of a scout's refusal on the sight's line" {
-  var player = at_dawn(9)
-  expect player.press("\t11").contains("Ada is out, and back by")
-  expect player.press("w").contains("wisp 06:00")
-}
-
 test "in the smallest window, no count covers another strike's mark" (seed: u32) {
   var player = at_dawn(seed, Window.smallest.size)
   marks = player.screen().marks()
