@@ -1,5 +1,5 @@
 // Rules 10 and 11 on the screen: what the open book lists, and what waits while it's open.
-import ./clock { noon, time_text }
+import ./clock { time_text }
 import ./game { Game, skip_night, wake_to }
 import ./morning { with_other_truth }
 import ./players {

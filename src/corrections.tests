@@ -10,7 +10,7 @@ type Pause = Int where 0 <= it <= 240
 data Tree { across: Nearby, is_far: Bool, runs_at: Late }
 data Order { after: Pause, scout: Scout, across: Nearby, is_far: Bool }
 
-// The owner's list, tried in its order. Who got to a tree first is worked out afresh.
+// NOTES.md's list of corrections, tried in its order. Who got to a tree first is worked out afresh.
 fn by_the_list(day: Morning, sent: Int) -> Outcome {
   arrivals =
     day.crew.trips.map(one => one.leaves + if one.target.ridge is :cedar { 60 } else { 80 })
@@ -47,7 +47,7 @@ fn by_the_list(day: Morning, sent: Int) -> Outcome {
   :no_fire_near
 }
 
-test "each trip gets the first of the owner's corrections that fits" (
+test "each trip gets the first of the corrections that fits" (
   trees: List<Tree>,
   orders: List<Order>,
 ) {

@@ -2,6 +2,7 @@
 import colors { ColorSupport }
 import extra/tui
 import ./clock { Tick, noon, time_text }
+import ./crew { walk_time }
 import ./fires { Fire }
 import ./game { wake_to }
 import ./morning { Morning, one_fire, with_only }
@@ -51,6 +52,40 @@ test "each tree's number is painted where it stands, and its line tells its stor
       "{index + 1} {210 + root.bearing / 2}° {root.ridge().title} {sighting} {ending} "
     )
   }
+}
+
+test "the replay lists every tree, with when it first showed and how it ended" {
+  var player = at_dawn(1)
+  root = player.morning().fires[0].root
+  player.aim_at(root.bearing, root.ridge())
+  _ = player.press("3")
+  screen = player.skip(noon)
+  count = player.replay().stories.size
+  expect screen.contains("Three days later: 1 of {count} caught")
+  expect screen.contains("Cruz got it {time_text(walk_time(root.ridge()))}")
+  expect screen.count("ran at") == count - 1
+  for index, story in player.replay().stories {
+    start = " {index + 1} {210 + story.fire.root.bearing / 2}° {story.fire.root.ridge().title}"
+    line = screen.lines().first_where(text => text.starts_with(start)) else panic("it's not listed")
+    expect line.contains(
+      if story.first_seen is some(at) { "visible {time_text(at)}" } else { "never" }
+    )
+  }
+}
+
+test "the replay's picture has every tree's number, hidden or not" (seed: u32) {
+  var player = at_dawn(seed)
+  screen = player.skip(noon)
+  count = player.replay().stories.size
+  scene = screen.lines()[1..20 - count].join("")
+  for number in 1..=count { expect scene.count("{number}") == 1 }
+}
+
+test "the replay can be wound both ways" {
+  var player = at_dawn(1)
+  _ = player.skip(noon)
+  expect player.press(right.repeat(3) + left).contains("replay 06:10")
+  expect player.press(left.repeat(9)).contains("replay 06:00")
 }
 
 test "the replay shows the air of the moment that it has reached" (

@@ -1,4 +1,5 @@
-// Writing in the logbook: the keys, the marks on the scale, and the sight's line.
+// Rule 11 on the screen: the keys that write in the logbook, the marks on the scale, and the
+// sight's line.
 import ./clock { noon }
 import ./logbook { Logbook }
 import ./players { Player, after_pencilled_night, at_dawn, back_tab, down, right, up }

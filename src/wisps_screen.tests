@@ -1,4 +1,4 @@
-// Rules 2, 3 and 5 on the screen: what it shows of the air, and what it keeps to itself.
+// Rules 2, 3, 5 and 8 on the screen: what it shows of the air, and what it keeps to itself.
 import ./clock { Tick, time_text }
 import ./game { wake_to }
 import ./morning { one_fire, twins, with_wind }
@@ -43,6 +43,28 @@ test "until the sun reaches its root, no cell of the screen tells smoke from mis
   })
 
   expect frames[0] == frames[1]
+}
+
+// The times at which a wisp comes into a cell that had none, until the last mist has gone. The
+// column and the line count from 1.
+fn starts_in(seed: u32, column: Int, line: Int) -> List<Text> {
+  var player = at_dawn(seed), starts = List<Text>(), had_wisp = false
+  for now in 0..440 {
+    has_wisp = player.screen().find("·~()").has((column - 1, line - 2))
+    if has_wisp and not had_wisp { starts.push(time_text(now)) }
+    had_wisp = has_wisp
+    player.game.advance()
+  }
+
+  starts
+}
+
+test "mist rises just once from a level hollow beside a strike" {
+  expect starts_in(92, 53, 17).size == 1
+}
+
+test "mist doesn't rise again from a hollow just in front of its first" {
+  expect starts_in(21, 17, 16).size == 1
 }
 
 fn arrows(heading: Str) -> Text {

@@ -1,0 +1,57 @@
+// How time passes, and how one round leads to the next.
+import ./clock { noon }
+import ./players { at_dawn }
+
+test "the morning's clock runs, and wisps rise" {
+  var player = at_dawn(1)
+  expect player.look().contains("06:00")
+  for _ in 0..30 { _ = player.wait() }
+  expect player.look().contains("06:15") and player.look().contains("~")
+}
+
+test "Space stops the clock, but scouts can still be sent" {
+  var player = at_dawn(1)
+  expect player.press(" ").contains("PAUSED")
+  for _ in 0..10 { _ = player.wait() }
+  expect player.press("1").contains("Due at") and player.morning().now == 0
+  _ = player.press(" ")
+  _ = player.wait()
+  expect player.morning().now == 1
+}
+
+test "n starts the next round only from the replay, and the season adds up" {
+  var player = at_dawn(1)
+  expect player.press("nf").contains("Morning 1")
+  root = player.morning().fires[0].root
+  player.aim_at(root.bearing, root.ridge())
+  _ = player.press("\r")
+  expect not player.skip(noon).contains("FAST")
+  first = player.replay().stories.size
+
+  expect player.press("n").contains("Night 2")
+  player.go_to(:morning)
+  expect player.look().count("ready") == 3
+  screen = player.skip(noon)
+  expect screen.contains("season: 1 of {first + player.replay().stories.size}")
+}
+
+test "a seed keeps its fires, in later rounds too" {
+  var player = at_dawn(92)
+  _ = player.skip(noon)
+  [first, second] = player.story_lines() else panic("there aren't two trees")
+  expect first.starts_with("1 319° Far Divide visible 06:58 ran at 10:32 ")
+  expect second.starts_with("2 228° Cedar Ridge visible 06:24 ran at 10:04 ")
+
+  _ = player.press("n")
+  player.go_to(:morning)
+  _ = player.skip(noon)
+  trees = player.story_lines()
+  expect trees.size == 3
+  for index, (place, time) in [
+    ("282° Granite Ridge", "09:41"),
+    ("294° Granite Ridge", "11:00"),
+    ("240° Far Divide", "09:34"),
+  ] {
+    expect trees[index].contains(place) and trees[index].contains("ran at {time}")
+  }
+}
