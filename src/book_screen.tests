@@ -3,8 +3,8 @@ import ./clock { time_text }
 import ./game { Game, skip_night, wake_to }
 import ./morning { with_other_truth }
 import ./players {
-  Player, Stage, after_busy_morning, after_pencilled_night, at_dawn, back_tab, down, escape, left,
-  right, up,
+  Player, Stage, after_busy_morning, after_pencilled_night, at_dawn, back_tab, down, end, escape,
+  home, left, page_down, page_up, right, up,
 }
 import ./screens { Window }
 
@@ -127,6 +127,24 @@ test "the arrows, or j and k, scroll the book both ways" {
   // Presses past the end aren't saved up.
   bottom = player.press(onward.repeat(40))
   expect player.press(back) != bottom and player.press(back.repeat(40)) == top
+}
+
+test "End and Home, or PgDn and PgUp, scroll the book to its trips and back" {
+  (onward, back) = each((end, home), (page_down, page_up))
+  var player = at_dawn(9, Window.smallest.size)
+  _ = player.press(" ")
+  top = player.press("b")
+  expect top.contains("Strikes") and not top.contains("Trips")
+  expect player.press(onward).contains("Trips")
+  expect player.press(back) == top
+}
+
+test "the book is at its top on coming back from the help" {
+  var player = at_dawn(9, Window.smallest.size)
+  _ = player.press(" ")
+  top = player.press("b")
+  expect player.press(end) != top and player.press("?").contains("LIGHTNING")
+  expect player.press("\r") == top
 }
 
 test "the night, the morning and the replay offer b at any width" {

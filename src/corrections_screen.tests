@@ -74,6 +74,13 @@ test "the replay's book says what became of each trip" {
     ].join(" ")
 }
 
+test "a trip to the next strike along a tree's ridge is wide" {
+  var player = at_dawn(9)
+  player.send(:ada, 253, 0, :divide)
+  _ = player.skip(noon)
+  expect player.read_trips() == "06:00 Ada 253° on Far Divide wide: tree 2 was at 246°"
+}
+
 // A scroll bar takes a column, which may move a trip's words down a row and so lengthen the book.
 test "the book has the same words in every window, whether or not it has to scroll" {
   var player = after_busy_morning(noon, Window.usual.size)

@@ -29,6 +29,14 @@ test "a tree's number keeps its cell in the replay, and the initial goes left" {
   expect player.cells(8, 48, 49) == "A1"
 }
 
+test "every tree's number keeps its cell, and not just the first" {
+  var player = at_dawn(12, (60, 16))
+  player.send(:ada, 313, 1, :cedar)
+  expect player.look().contains("314° on Cedar Ridge")
+  expect player.skip(noon).contains("replay 06:00")
+  expect player.cells(8, 51, 52) == "A2"
+}
+
 // Where a scout's initial stands if nothing is in its way.
 fn lone_cell(screen: Screen, day: Morning, target: Target) -> (Int, Int) {
   var canvas = Picture.new(screen.columns, screen.picture.size), alone = copy day

@@ -47,6 +47,12 @@ test "a seed that isn't a number is refused before the screen opens" {
   expect main() == 2 and Stdout.out.is_empty()
 }
 
+test "a seed that's out of range is refused before the screen opens, and the error gives the range" {
+  Env.arguments = ["--seed", each("4294967296", "-1")]
+  expect main() == 2 and Stdout.out.is_empty()
+  expect Log.lines.any(line => line.contains("--seed must be from 0 to 4294967295"))
+}
+
 // All that's written in the first seconds of the storm.
 fn opening(seed: Str) -> Text {
   Env.arguments = ["--seed", seed]

@@ -52,6 +52,22 @@ test "q quits at once from the help, the book or a window that's too small" {
   expect player.session.has_quit()
 }
 
+test "the question can't be answered while the window is too small, and is there again after" {
+  var player = at_dawn(9)
+  paused = player.press(" ")
+  _ = player.press("q")
+  player.session.resize((59, 24))
+  for key in ["", "y", escape] {
+    expect player.press(key).trim() == "Paused. Make the window at least 60 by 16."
+    expect not player.session.has_quit()
+  }
+
+  player.session.resize((80, 24))
+  expect last_line(player.look()) == " Quit? y quits, Esc goes on. Seed 9."
+  expect player.press(escape) == paused and player.wait() == paused
+  expect paused.contains("PAUSED") and paused.contains("06:00")
+}
+
 // Every key but y and Esc, which answer the question.
 const other_keys: List<Text> =
   "q f\r124\twpnb?Yhjkl".char_list().map(key => "{key}") + [up, down, left, right, back_tab]

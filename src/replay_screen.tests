@@ -88,6 +88,22 @@ test "the replay can be wound both ways" {
   expect player.press(left.repeat(9)).contains("replay 06:00")
 }
 
+test "h winds a running replay back five minutes, as far as 06:00, and pauses it" {
+  (ticks, time) = each((24, "06:07"), (4, "06:00"))
+  var player = Player.new(9)
+  player.go_to(:replay)
+  for _ in 0..ticks { expect not player.wait().contains("PAUSED") }
+  expect player.press("h").contains("PAUSED   replay {time}")
+}
+
+test "a replay that's wound by l and h stays where it's left" {
+  var player = Player.new(9)
+  player.go_to(:replay)
+  screen = player.press("lllh")
+  expect screen.contains("replay 06:10") and screen.contains("PAUSED")
+  for _ in 0..20 { expect player.wait() == screen }
+}
+
 test "the replay shows the air of the moment that it has reached" (
   seed: u32,
   window: Window,

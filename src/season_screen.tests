@@ -1,6 +1,6 @@
 // How time passes, and how one round leads to the next.
 import ./clock { noon }
-import ./players { at_dawn }
+import ./players { Player, at_dawn }
 
 test "the morning's clock runs, and wisps rise" {
   var player = at_dawn(1)
@@ -33,6 +33,21 @@ test "n starts the next round only from the replay, and the season adds up" {
   expect player.look().count("ready") == 3
   screen = player.skip(noon)
   expect screen.contains("season: 1 of {first + player.replay().stories.size}")
+}
+
+test "storms get worse until the fourth night, and the season counts every tree" {
+  var player = Player.new(9)
+  for index, (strikes, trees) in [(13, 3), (14, 3), (15, 3), (16, 4), (16, 5)] {
+    if index > 0 { _ = player.press("n") }
+    player.go_to(:passed_storm)
+    expect player.screen().heading.words().list().join(" ") == "Night {index + 1} {strikes} strikes"
+
+    player.go_to(:replay)
+    expect player.look().contains("0 of {trees} caught")
+      and player.look().count(" ran at ") == trees
+  }
+
+  expect player.look().contains("season: 0 of 18 ")
 }
 
 test "a seed keeps its fires, in later rounds too" {

@@ -1,9 +1,10 @@
 // Rule 11 on the screen: the keys that write in the logbook, the marks on the scale, and the
 // sight's line.
+import extra/tui
 import ./clock { noon }
 import ./logbook { Logbook }
 import ./players { Player, after_pencilled_night, at_dawn, back_tab, down, right, up }
-import ./screens { Window, columns_with }
+import ./screens { Screen, Window, columns_with }
 
 test "a flag is under the bolt that was flagged" (seed: u32, window: Window) {
   var player = Player.new(seed, window.size)
@@ -48,6 +49,35 @@ test "at night 1 to 4 pencil the last strike's ridge, which another replaces and
     _ = player.press(keys)
     expect player.mark(degrees) == mark
   }
+}
+
+// The style in which the strike at this bearing has its mark.
+fn Player.mark_style(edit self, bearing: Int) -> tui.Style {
+  frame = @frame()
+  screen = Screen.of(frame)
+  scale = frame.runs()[screen.picture.size + 1]
+  scale.flat_map(run => run.text.char_list().map(_ => run.style))[screen.column(bearing)]
+}
+
+test "a mark's color never tells whether its pencilled ridge is right" {
+  var player = Player.new(9)
+  player.wait_for_bolt(1)
+  _ = player.press(" ")
+  spot = player.flash()?.strike.spot else panic("a bolt has begun")
+  expect spot.ridge() is :cedar and player.mark(307) == "↑"
+
+  unflagged = player.mark_style(spot.bearing)
+  expect unflagged.color == :yellow
+  for (key, mark) in [("1", "c"), ("2", "t")] {
+    _ = player.press(key)
+    expect player.mark(307) == mark and player.mark_style(spot.bearing) == unflagged
+  }
+
+  _ = player.press("\r")
+  flagged = player.mark_style(spot.bearing)
+  expect player.mark(307) == "T" and flagged.color == :red
+  _ = player.press("1")
+  expect player.mark(307) == "C" and player.mark_style(spot.bearing) == flagged
 }
 
 test "letters stay through the morning and the replay, send nobody, and are gone the next night" {
