@@ -10,6 +10,13 @@ import ./storm { Storm, StrikeCount, bearings }
 
 pub type Phase = night(Land, Storm) | morning(Morning) | replay(Replay)
 
+// What the player is doing, which decides what they see and what their keys do. Time moves only
+// while they're playing.
+pub type Mode = playing | asked_about_quitting | reading_book | reading_help(Help)
+
+// Closing the help goes back to the book if it was opened there, and otherwise to the round.
+pub data Help { page: HelpPage = :advice, is_over_book: Bool = false }
+
 pub type HelpPage = advice | keys
 
 // Why a key did nothing.
@@ -28,10 +35,7 @@ pub type Game {
   pub readonly refused: Refusal? = none,
   // What the player has written about this round's strikes.
   pub readonly book: Logbook = Logbook.new(),
-  pub help: HelpPage? = :advice,
-  pub is_reading_book: Bool = false,
-  // Whether the player has been asked about quitting, and has yet to answer.
-  pub is_quitting: Bool = false,
+  pub mode: Mode = :reading_help(Help {}),
   pub is_paused: Bool = false,
   pub is_fast: Bool = false,
 }
@@ -163,12 +167,16 @@ spec fn Game.has_only_written(self, earlier: Game) -> Bool {
 
 // Reading changes nothing but what's open.
 pub spec fn Game.has_only_read(self, earlier: Game) -> Bool {
-  identical(self, Game { ..earlier, help: @help, is_reading_book: @is_reading_book })
+  identical(self, Game { ..earlier, mode: @mode })
+    and @mode is not :asked_about_quitting
+    and earlier.mode is not :asked_about_quitting
 }
 
 // Being asked about quitting, or answering, changes nothing else.
 pub spec fn Game.has_only_been_asked(self, earlier: Game) -> Bool {
-  identical(self, Game { ..earlier, is_quitting: @is_quitting })
+  identical(self, Game { ..earlier, mode: @mode })
+    and @mode is :playing | :asked_about_quitting
+    and earlier.mode is :playing | :asked_about_quitting
 }
 
 // The strike that's written against at night.

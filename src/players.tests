@@ -16,7 +16,7 @@ pub data Player { game: Game, session: ui.Session }
 // A player who has left the help, at the start of a round's night.
 pub fn Player.new(seed: u32, size: (Int, Int) = (80, 24), round: Int = 1) -> Player {
   var player = Player { game: game.dusk_of_round(seed, round), session: ui.Session.new(size) }
-  player.game.help = none
+  player.game.mode = :playing
   player
 }
 
