@@ -4,6 +4,7 @@ import ./clock { Tick, noon }
 import ./crew { Crew, Scout, Target, Trip, walk_time }
 import ./fires { Fire }
 import ./land { Land }
+import ./mist
 import ./storm { Storm, Strike }
 import ./wind { Wind }
 import ./wisps { Puff, Wisp }
@@ -27,7 +28,7 @@ pub type Morning {
 
   // Mist rises from the hollows of this land, and only smoke returns to one place.
   claim every wisp in @mist { wisp.kind is :mist and @land.is_hollow(wisp.root) }
-  claim wisps.never_comes_back(@mist)
+  claim mist.never_comes_back(@mist)
 
   // The trips are in the order that they left.
   claim every trip in @crew.trips { trip.leaves <= @now }
@@ -78,8 +79,8 @@ pub fn Morning.new(
   lit = fires.kindle(edit rng, storm.log, count)
 
   // Mist beside the strikes keeps a mark in the log from giving the answer away.
-  mist = wisps.gather_mist(edit rng, land, dampness, storm.log.map(strike => strike.spot))
-  Morning { land, wind, strikes: storm.log, fires: lit, mist }
+  gathered = mist.gather(edit rng, land, dampness, storm.log.map(strike => strike.spot))
+  Morning { land, wind, strikes: storm.log, fires: lit, mist: gathered }
 }
 
 pub fn Morning.advance(edit self) {

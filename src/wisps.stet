@@ -202,94 +202,3 @@ pub fn in_sight(wisps: [Wisp], land: Land, wind: Wind, now: Tick) -> List<Puff> 
 
   puffs
 }
-
-// On one ridge, and within a degree and a half.
-spec fn is_same_place(one: Spot, other: Spot) -> Bool {
-  one.depth / 8 == other.depth / 8 and -3 <= one.bearing - other.bearing <= 3
-}
-
-// Whether none of these wisps starts where another has risen and stopped.
-pub spec fn never_comes_back(mist: [Wisp]) -> Bool {
-  every first in mist {
-    every next in mist {
-      not is_same_place(first.root, next.root) or next.from < first.until
-    }
-  }
-}
-
-// Mist that rises from a hollow of this land, starts before the sun reaches it, and lasts for as
-// long as a tree smokes at a time.
-spec fn Wisp.is_mist_of(self, land: Land) -> Bool {
-  @kind is :mist
-    and land.is_hollow(@root)
-    and @from <= land.sun_arrives(@root)
-    and 22 <= @until - @from <= 34
-}
-
-// Returns a morning's mist. Each hollow gives up one wisp at most, at some time before the sun
-// reaches it. `share` is the part of the hollows that are damp, and those near `lures` always are.
-pub fn gather_mist(edit rng: Rng, land: Land, share: F64, lures: [Spot]) -> List<Wisp> {
-  claim every wisp in result { wisp.is_mist_of(land) }
-  claim never_comes_back(result)
-
-  // A seed's later rounds follow from these draws, so there are as many whatever is left out below.
-  var lured = List<Wisp>(), others = List<Wisp>()
-  for root in land.hollows() {
-    invariant every wisp in lured + others { wisp.is_mist_of(land) }
-
-    is_lure =
-      lures.any(lure => lure.depth == root.depth and (lure.bearing - root.bearing).abs() <= 4)
-    if not (is_lure or rng.chance(share)) { continue }
-
-    // Mist is thickest at dawn, but a lure is as likely to rise late as early.
-    sun = land.sun_arrives(root)
-    from = rng.between(0, if is_lure or rng.chance(0.6) { sun } else { sun / 5 })
-    wisp = Wisp { kind: :mist, root, from, until: from + draw_length(edit rng) }
-    if is_lure { lured.push(wisp) } else { others.push(wisp) }
-  }
-
-  // The lures have first choice of time.
-  var mist = List<Wisp>()
-  for wisp in lured + others {
-    if wisp.fitted_among(mist, land.sun_arrives(wisp.root)) is some(fitted) { mist.push(fitted) }
-  }
-
-  mist
-}
-
-// A degree and a half. In the narrowest window, roots this far apart may share a column.
-const place_width = 3
-
-// Moves this wisp in time, as little as it can, so that it overlaps all of the mist that rises from
-// the same place. Returns none if it would have to start after `sun`, or no time will do. Just
-// leaving out each wisp that comes back would lose over a third of a damp morning's mist.
-fn Wisp.fitted_among(self, mist: [Wisp], sun: Tick) -> Wisp? {
-  claim if result is some(fitted) {
-    fitted.kind == @kind
-      and fitted.root == @root
-      and fitted.from <= sun
-      and fitted.until - fitted.from == @until - @from
-  }
-
-  claim if @from < @until and never_comes_back(mist) and result is some(fitted) {
-    never_comes_back(mist + [fitted])
-  }
-
-  length = @until - @from
-  var earliest = 0, latest: Int = sun
-  for index, other in mist {
-    invariant every done in mist[..index] {
-      if is_same_place(done.root, @root) { done.from < earliest + length and latest < done.until }
-    }
-
-    if other.root.ridge() == @root.ridge()
-        and (other.root.bearing - @root.bearing).abs() <= place_width {
-      earliest = max(earliest, other.from - length + 1)
-      latest = min(latest, other.until - 1)
-    }
-  }
-
-  if earliest > latest { return none }
-  from = Int(@from).clamp(earliest, latest)
-  Wisp { ..self, from, until: from + length }
-}
