@@ -2,7 +2,7 @@
 // puff is follows from the time alone, so any moment of the morning can be shown again.
 import random { Rng }
 import ./clock { Tick, noon, ticks_per_minute }
-import ./land { Bearing, Height, Land, Spot, distance }
+import ./land { Bearing, Depth, Height, Land, Spot, distance }
 import ./wind { Wind }
 
 pub type Kind = mist | smoke
@@ -46,43 +46,44 @@ pub spec fn Puff.left(self, root: Spot, born: Tick, wind: Wind, now: Tick) -> Bo
     and any wander in -4..=4 { @spot.bearing == blown_to(root, wind, born, wander, now) }
 }
 
-// Whether this puff is one of that wisp's.
+// Whether this puff is one of that wisp's. Mist has none from 20 minutes after the sun reaches it.
 pub spec fn Puff.is_from(self, wisp: Wisp, land: Land, wind: Wind, now: Tick) -> Bool {
   (wisp.kind is :smoke or now < land.sun_arrives(wisp.root) + 20 * ticks_per_minute)
     and any born in wisp.from..wisp.until { @left(wisp.root, born, wind, now) }
 }
 
+// Whether a puff left this wisp at `born` and has yet to fade, or to be thinned by the sun.
+spec fn Wisp.is_whole(self, born: Tick, land: Land, now: Tick) -> Bool {
+  @from <= born < @until
+    and born <= now < born + puff_life
+    and (@kind is :smoke or now <= land.sun_arrives(@root))
+}
+
+// Whether a point lies between the edges of the view, with no ground in the way.
+spec fn is_in_view(land: Land, bearing: Int, depth: Depth, height: Int) -> Bool {
+  Bearing.of(bearing) is some(across)
+    and Height.of(height) is some(up)
+    and land.can_see(Spot { bearing: across, depth }, up)
+}
+
 // Returns the puff that left the root at `born`, unless it's gone or the lookout can't see it.
 fn Wisp.puff(self, land: Land, wind: Wind, born: Tick, strand: Strand, now: Tick) -> Puff? {
+  // Where the wind and the warm air have taken it by now.
+  spec blown = blown_to(@root, wind, born, eddy(@root, born, strand), now)
+  spec risen = land.height(@root) + (now - born) * lift(born)
   claim never panics
-  claim if result is some(puff) { land.can_see(puff.spot, puff.height) }
-  claim if result is some(puff) { puff.is_from(self, land, wind, now) }
-  claim if result is some(puff) {
-    spec carried = wind.speeds[born..now].sum() + eddy(@root, born, strand) * (now - born)
-    puff.spot.depth == @root.depth
-      and puff.spot.bearing == @root.bearing + carried * bearings_per_radian / distance(@root.depth)
-  }
 
+  // A puff that's returned is this wisp's, is just there, and is in sight.
   claim if result is some(puff) {
-    puff.height == land.height(@root) + (now - born) * lift(born)
+    puff.is_from(self, land, wind, now)
+      and born <= now
+      and (puff.spot.bearing, puff.spot.depth, puff.height) == (blown, @root.depth, risen)
+      and land.can_see(puff.spot, puff.height)
   }
-
-  claim if @kind is :mist and now >= land.sun_arrives(@root) + burn_off { result is none }
 
   // Nothing else hides a puff but the land, the edge of the view and the sun's work on mist.
-  claim if @from <= born < @until
-      and born <= now < born + puff_life
-      and (@kind is :smoke or now <= land.sun_arrives(@root)) {
-    every spot: Spot {
-      every height: Height {
-        if spot.depth == @root.depth
-            and spot.bearing == blown_to(@root, wind, born, eddy(@root, born, strand), now)
-            and height == land.height(@root) + (now - born) * lift(born)
-            and land.can_see(spot, height) {
-          result is some(puff) and puff.density == 100 - (now - born)
-        }
-      }
-    }
+  claim if @is_whole(born, land, now) and is_in_view(land, blown, @root.depth, risen) {
+    result is some(puff) and puff.density == 100 - (now - born)
   }
 
   age = now - born
@@ -93,7 +94,7 @@ fn Wisp.puff(self, land: Land, wind: Wind, born: Tick, strand: Strand, now: Tick
   sideways = wind.drift(born, now) + eddy(@root, born, strand) * age
   bearing = try Bearing.of(@root.bearing + sideways * bearings_per_radian / distance(@root.depth))
   spot = Spot { bearing, depth: @root.depth }
-  prove bearing == blown_to(@root, wind, born, eddy(@root, born, strand), now)
+  prove bearing == blown
   height = land.height(@root) + age * lift(born)
   if land.can_see(spot, height) { Puff { spot, height, density } } else { none }
 }
