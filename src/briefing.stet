@@ -4,9 +4,9 @@ import extra/term_ui as ui
 import ./game { HelpPage }
 import ./land { Land }
 import ./palette { Palette }
-import ./panels
 import ./picture { Picture }
 import ./scenery
+import ./styles
 
 const advice = [
   (
@@ -63,11 +63,11 @@ pub fn show(page: HelpPage) {
   })
 
   ui.column(gap: 1, () => {
-    ui.label("THE MORNING AFTER LIGHTNING", style: panels.amber, align: :center)
+    ui.label("THE MORNING AFTER LIGHTNING", style: styles.amber, align: :center)
     ui.column(() => for (title, words) in paragraphs { paragraph(title, words) })
     ui.label(
       "Enter: up to the tower    Tab: {other_page}    q: quit",
-      style: panels.amber,
+      style: styles.amber,
       align: :center,
     )
   })
@@ -76,7 +76,7 @@ pub fn show(page: HelpPage) {
 fn paragraph(title: Str, words: Str) {
   ui.row(() => {
     ui.spacer()
-    ui.label(title, style: panels.strong, width: :fixed(8))
+    ui.label(title, style: styles.strong, width: :fixed(8))
     ui.column(width: :fixed(50), () => ui.text(words))
     ui.spacer()
   })

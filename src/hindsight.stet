@@ -5,10 +5,12 @@ import ./clock { noon, time_text }
 import ./daylight
 import ./land { slope_to }
 import ./logbook { Logbook }
-import ./panels
+import ./panorama
 import ./picture { Cell, Picture, Rgb, rgb }
+import ./places { degrees }
 import ./replay { Replay, State, Story }
 import ./sights
+import ./styles
 
 table state_color(state: State) -> Rgb {
   :hidden  => rgb(170.0, 150.0, 210.0)
@@ -25,7 +27,7 @@ table state_glyph(state: State) -> Str {
 }
 
 pub fn show(replay: Replay, book: Logbook, footnote: Str) {
-  panels.panorama(replay.morning.strikes, book, (edit picture) => paint(edit picture, replay))
+  panorama.show(replay.morning.strikes, book, (edit picture) => paint(edit picture, replay))
   ui.with_size(height: :fit, (columns, _) => {
     // The footnote has a line of its own if it doesn't fit beside the legend.
     is_beside = State.all.sum(state => legend_entry(state).char_count()) + footnote.size < columns
@@ -97,16 +99,16 @@ fn story_line(number: Int, story: Story, replay: Replay, columns: Int) {
     (narrow, brief)
   }
 
-  place = "{panels.degrees(root.bearing)} {root.ridge().title}"
+  place = "{degrees(root.bearing)} {root.ridge().title}"
   current = replay.state_of(story)
   ui.canvas(height: :fixed(1), (edit frame) => {
     frame.put(1, 0, "{number}", Style { color: state_color(current).color(), reverse: true })
-    frame.put(3, 0, "{place.pad_end(19)} {sighting}", panels.plain)
+    frame.put(3, 0, "{place.pad_end(19)} {sighting}", styles.plain)
     frame.put(
       layout.ending,
       0,
       "{ending} {time_text(time)}",
-      if story.rescue is none { panels.bad } else { panels.good },
+      if story.rescue is none { styles.bad } else { styles.good },
     )
 
     // A cell gives the state at the end of its stretch of time, unless the cursor is on it.

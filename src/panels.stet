@@ -4,28 +4,14 @@ import extra/tui { Style }
 import ./clock { Tick, due_text, ticks_per_minute, time_text }
 import ./crew { Scout, Target, Trip, walk_time }
 import ./game { Refusal }
-import ./land { Bearing, bearing_count }
-import ./logbook { Entry, Logbook }
 import ./morning { Morning }
-import ./palette { Palette }
-import ./picture { Picture }
-import ./storm { Strike }
-
-pub const plain = Style {}
-pub const faint = Style { dim: true }
-pub const strong = Style { bold: true }
-pub const good = Style { color: :green, bold: true }
-pub const bad = Style { color: :red, bold: true }
-pub const amber = Style { color: :yellow, bold: true }
-
-pub fn degrees(bearing: Bearing) -> Text { "{210 + bearing / 2}°" }
-
-pub fn place(target: Target) -> Text { "{degrees(target.bearing)} on {target.ridge.title}" }
+import ./places { place }
+import ./styles
 
 // A row with one thing at each end.
 pub fn heading(left: Str, right: Str) {
   ui.row(() => {
-    ui.label(" {left}", style: strong)
+    ui.label(" {left}", style: styles.strong)
     ui.spacer()
     ui.label("{right} ")
   })
@@ -37,62 +23,15 @@ pub fn weather(morning: Morning) -> Text {
   "wind {(if arrows.is_empty() { "calm" } else { arrows }).pad_end(4)}   {time_text(morning.now)}"
 }
 
-// A lower picture may miss a ridge altogether. The smallest window leaves at least five rows.
-const least_picture_rows = 3
-
-// Draws a picture that fills the spare rows, and under it the bearings, with a mark for each
-// strike.
-pub fn panorama(strikes: [Strike], book: Logbook, paint: fn(edit Picture)) {
-  ui.canvas((edit frame) => {
-    // term_ui first tries this at the size of the last screen's canvas, and then lays it out anew.
-    if frame.rows - 2 < least_picture_rows { return }
-    rows = frame.rows - 2
-    var picture = Picture.new(frame.columns, rows, Palette.is_coarse())
-    paint(edit picture)
-    picture.draw(edit frame)
-
-    frame.put(0, rows, "─".repeat(frame.columns), faint)
-    for bearing in 30..bearing_count by 30 {
-      column = picture.column_of(F64(bearing))
-      frame.put(column, rows, "┬", faint)
-      frame.put(column - 1, rows + 1, degrees(bearing), faint)
-    }
-
-    for strike in strikes {
-      entry = book.entry(strike.spot.bearing)
-      style = if entry.is_flagged { bad } else { amber }
-      frame.put(
-        picture.column_of(F64(strike.spot.bearing)),
-        rows,
-        mark(entry) + tally(entry),
-        style,
-      )
-    }
-  })
-}
-
-// A pencilled strike is marked with its ridge's initial, which is a capital if it's flagged.
-fn mark(entry: Entry) -> Text {
-  ridge = entry.ridge else return if entry.is_flagged { "!" } else { "↑" }
-  initial = ridge.title.first_bytes(1)
-  if entry.is_flagged { initial } else { initial.lower_ascii() }
-}
-
-// The number of wisps, in one character at most, since marks may be only two columns apart.
-fn tally(entry: Entry) -> Text {
-  match entry.wisps.size {
-    0 => ""
-    1..=9 => "{entry.wisps.size}"
-    else => "+"
-  }
-}
-
 pub fn sight_line(morning: Morning, sight: Target, last_wisp: Tick?, refused: Refusal?) {
-  if refused is some(:no_strike) { return ui.label(" No strike within 3°.", style: bad) }
+  if refused is some(:no_strike) { return ui.label(" No strike within 3°.", style: styles.bad) }
   if refused is some(:still_out(scout)) and morning.crew.away_on(scout, morning.now) is some(trip) {
     // Until the scout reports, the time is only the latest that they'll be back.
     words = if morning.report(trip) is none { "is out, and back by" } else { "isn't back until" }
-    return ui.label(" {scout.title} {words} {due_text(trip.due_back(morning.now))}.", style: bad)
+    return ui.label(
+      " {scout.title} {words} {due_text(trip.due_back(morning.now))}.",
+      style: styles.bad,
+    )
   }
 
   minutes = walk_time(sight.ridge) / ticks_per_minute
@@ -100,7 +39,7 @@ pub fn sight_line(morning: Morning, sight: Target, last_wisp: Tick?, refused: Re
   full = " Sight   {place(sight)}, a {minutes} minute walk{note}"
   brief = " Sight   {place(sight)}, a {minutes} min walk{note}"
   ui.with_size(height: :fixed(1), (room, _) => {
-    ui.label(if full.char_count() <= room { full } else { brief }, style: amber)
+    ui.label(if full.char_count() <= room { full } else { brief }, style: styles.amber)
   })
 }
 
@@ -111,7 +50,7 @@ pub fn scout_line(morning: Morning, scout: Scout) {
   ui.row(() => {
     ui.label(
       " {Int(scout) + 1} {scout.title.pad_end(5)} {status.pad_end(12)}",
-      style: if away is none { strong } else { faint },
+      style: if away is none { styles.strong } else { styles.faint },
       width: :fixed(21),
     )
     if latest is some(trip) {
@@ -126,14 +65,16 @@ pub fn scout_line(morning: Morning, scout: Scout) {
 // A scout is brief if there's little room.
 fn report(morning: Morning, trip: Trip, room: Size) -> (Text, Style) {
   there = place(trip.target)
-  finding = morning.report(trip) else return ("Due at {there} by {due_text(trip.arrives())}", plain)
+  finding =
+    morning.report(trip) else return ("Due at {there} by {due_text(trip.arrives())}", styles.plain)
   (full, brief, style) = match finding {
-    :put_out(1) => ("Put out a smoldering tree at {there}!", "Put out 1 at {there}!", good)
+    :put_out(1) => ("Put out a smoldering tree at {there}!", "Put out 1 at {there}!", styles.good)
     :put_out(count) =>
-      ("Put out {count} smoldering trees at {there}!", "Put out {count} at {there}!", good)
-    :too_late => ("Too late. It's in the treetops at {there}", "Too late at {there}", bad)
-    :already_out => ("Cold ashes, already put out, at {there}", "Already out at {there}", plain)
-    :nothing => ("Only wet trees at {there}", "No fire at {there}", plain)
+      ("Put out {count} smoldering trees at {there}!", "Put out {count} at {there}!", styles.good)
+    :too_late => ("Too late. It's in the treetops at {there}", "Too late at {there}", styles.bad)
+    :already_out =>
+      ("Cold ashes, already put out, at {there}", "Already out at {there}", styles.plain)
+    :nothing => ("Only wet trees at {there}", "No fire at {there}", styles.plain)
   }
 
   (if full.char_count() <= room { full } else { brief }, style)
@@ -149,8 +90,8 @@ pub fn key_line(keys: [(Str, Str)]) {
 
     ui.row(
       () => for (key, action) in shown {
-        ui.label(" {key}", style: strong)
-        ui.label(" {action} ", style: faint)
+        ui.label(" {key}", style: styles.strong)
+        ui.label(" {action} ", style: styles.faint)
       }
     )
   })

@@ -13,9 +13,11 @@ import ./lightning
 import ./morning { Morning }
 import ./pages
 import ./panels
+import ./panorama
 import ./replay { Replay }
 import ./sights
 import ./storm { Storm, bearings }
+import ./styles
 
 const least_columns = 60
 const least_rows = 16
@@ -58,7 +60,7 @@ fn draw(game: Game, rows: Int) {
     }
     :asked_about_quitting => {
       round_screen(game, rows)
-      ui.label(" Quit? y quits, Esc goes on. Seed {game.seed}.", style: panels.amber)
+      ui.label(" Quit? y quits, Esc goes on. Seed {game.seed}.", style: styles.amber)
     }
     :reading_book => book_screen(game)
     :reading_help(help) => briefing.show(help.page)
@@ -84,26 +86,22 @@ const text_rows = 4
 
 fn night_screen(game: Game, land: Land, storm: Storm, rows: Int) {
   heading(game, "Night {game.round}", storm.log.size.with_noun("strike", "strikes"))
-  panels.panorama(
-    storm.log,
-    game.book,
-    (edit picture) => lightning.paint(edit picture, land, storm),
-  )
+  panorama.show(storm.log, game.book, (edit picture) => lightning.paint(edit picture, land, storm))
   ui.column(height: :fixed(text_rows), () => {
     ui.label(" The log keeps each bolt's bearing. Remember its ridge.")
     ui.label(" Pencil it: 1 Cedar, 2 Tamarack, 3 Granite, 4 Far Divide.")
     ui.label(" One that lingers orange is likelier to start a fire.")
     if storm.is_over() {
-      ui.label(" The storm has passed. Press n for the morning.", style: panels.amber)
+      ui.label(" The storm has passed. Press n for the morning.", style: styles.amber)
     } else if rows < rows_to_show_ridges and storm.log.last() is some(strike) {
-      ui.label(" That bolt struck {strike.spot.ridge().title}.", style: panels.amber)
+      ui.label(" That bolt struck {strike.spot.ridge().title}.", style: styles.amber)
     }
   })
 }
 
 fn morning_screen(game: Game, morning: Morning) {
   heading(game, "Morning {game.round}", panels.weather(morning))
-  panels.panorama(morning.strikes, game.book, (edit picture) => {
+  panorama.show(morning.strikes, game.book, (edit picture) => {
     daylight.paint(edit picture, morning)
     sights.paint_sight(edit picture, morning.land, game.sight)
     sights.paint_scouts(edit picture, morning, morning.now)
