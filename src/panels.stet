@@ -23,17 +23,21 @@ pub fn weather(morning: Morning) -> Text {
   "wind {(if arrows.is_empty() { "calm" } else { arrows }).pad_end(4)}   {time_text(morning.now)}"
 }
 
-pub fn sight_line(morning: Morning, sight: Target, last_wisp: Tick?, refused: Refusal?) {
-  if refused is some(:no_strike) { return ui.label(" No strike within 3°.", style: styles.bad) }
-  if refused is some(:still_out(scout)) and morning.crew.away_on(scout, morning.now) is some(trip) {
-    // Until the scout reports, the time is only the latest that they'll be back.
-    words = if morning.report(trip) is none { "is out, and back by" } else { "isn't back until" }
-    return ui.label(
-      " {scout.title} {words} {due_text(trip.due_back(morning.now))}.",
-      style: styles.bad,
-    )
-  }
+// Why the player's last key did nothing. A scout's refusal lapses once they're back.
+pub fn refusal_words(morning: Morning, refused: Refusal?) -> Text? {
+  match try refused {
+    :no_strike => "No strike within 3°."
+    :still_out(scout) => {
+      trip = try morning.crew.away_on(scout, morning.now)
 
+      // Until the scout reports, the time is only the latest that they'll be back.
+      words = if morning.report(trip) is none { "is out, and back by" } else { "isn't back until" }
+      "{scout.title} {words} {due_text(trip.due_back(morning.now))}."
+    }
+  }
+}
+
+pub fn sight_line(sight: Target, last_wisp: Tick?) {
   minutes = walk_time(sight.ridge) / ticks_per_minute
   note = if last_wisp is some(at) { ", wisp {time_text(at)}" } else { "" }
   full = " Sight   {place(sight)}, a {minutes} minute walk{note}"

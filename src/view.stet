@@ -108,7 +108,12 @@ fn morning_screen(game: Game, morning: Morning) {
   })
 
   ui.column(height: :fixed(text_rows), () => {
-    panels.sight_line(morning, game.sight, game.last_wisp(), game.refused)
+    if panels.refusal_words(morning, game.refused) is some(words) {
+      ui.label(" {words}", style: styles.bad)
+    } else {
+      panels.sight_line(game.sight, game.last_wisp())
+    }
+
     for scout in Scout.all { panels.scout_line(morning, scout) }
   })
 }
