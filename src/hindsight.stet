@@ -1,6 +1,6 @@
 // The replay's screen, which shows what the morning kept to itself.
 import extra/term_ui as ui
-import extra/tui { Style }
+import extra/tui { Frame, Style }
 import ./clock { noon, time_text }
 import ./daylight
 import ./land { slope_to }
@@ -24,6 +24,10 @@ table state_glyph(state: State) -> Str {
   :showing => "~"
   :out     => "_"
   :running => "▲"
+}
+
+fn state_style(state: State, is_reversed: Bool = false) -> Style {
+  Style { color: state_color(state).color(), reverse: is_reversed }
 }
 
 pub fn show(replay: Replay, book: Logbook, footnote: Str) {
@@ -60,64 +64,62 @@ fn paint(edit picture: Picture, replay: Replay) {
 }
 
 fn legend() {
-  ui.row(
-    () => for state in State.all {
-      ui.label(legend_entry(state), style: Style { color: state_color(state).color() })
-    }
-  )
+  ui.row(() => for state in State.all { ui.label(legend_entry(state), style: state_style(state)) })
 }
 
 fn legend_entry(state: State) -> Text { " {state_glyph(state)} {state.name} " }
 
-// The columns at which a line's ending and its timeline start, and those left blank after it.
-data Layout { ending: Int, timeline: Int, margin: Int }
+// The columns at which a line's ending and its timeline start, those left blank after it, and
+// whether the ending is cut down to fit.
+data Layout { ending: Int, timeline: Int, margin: Int, is_brief: Bool }
 
-const roomy = Layout { ending: 38, timeline: 57, margin: 1 }
-const narrow = Layout { ending: 37, timeline: 48, margin: 0 }
+const roomy = Layout { ending: 38, timeline: 57, margin: 1, is_brief: false }
+const narrow = Layout { ending: 37, timeline: 48, margin: 0, is_brief: true }
 
 const least_cells = 12
+
+fn layout_for(columns: Int) -> Layout {
+  if roomy.cells(columns) >= least_cells { roomy } else { narrow }
+}
 
 fn Layout.cells(self, columns: Int) -> Int { columns - @timeline - @margin }
 
 fn story_line(number: Int, story: Story, replay: Replay, columns: Int) {
-  root = story.fire.root
-  sighting = if story.first_seen is some(first) {
-    "visible {time_text(first)}"
-  } else {
-    "never visible"
-  }
-
-  (full, brief, time) = if story.rescue is some(trip) {
-    ("{trip.scout.title} got it", "{trip.scout.title}", trip.arrives())
-  } else {
-    ("ran at", "ran", story.fire.runs_at)
-  }
-
-  (layout, ending) = if roomy.cells(columns) >= least_cells {
-    (roomy, full)
-  } else {
-    (narrow, brief)
-  }
-
-  place = "{degrees(root.bearing)} {root.ridge().title}"
-  current = replay.state_of(story)
+  layout = layout_for(columns)
+  opening = opening_words(story)
+  (ending, ending_style) = ending_words(story, layout.is_brief)
   ui.canvas(height: :fixed(1), (edit frame) => {
-    frame.put(1, 0, "{number}", Style { color: state_color(current).color(), reverse: true })
-    frame.put(3, 0, "{place.pad_end(19)} {sighting}", styles.plain)
-    frame.put(
-      layout.ending,
-      0,
-      "{ending} {time_text(time)}",
-      if story.rescue is none { styles.bad } else { styles.good },
-    )
-
-    // A cell gives the state at the end of its stretch of time, unless the cursor is on it.
-    width = layout.cells(columns)
-    for step in 0..width {
-      is_cursor = step == replay.at * width / (noon + 1)
-      state = if is_cursor { current } else { story.state((step + 1) * noon / width) }
-      style = Style { color: state_color(state).color(), reverse: is_cursor }
-      frame.put(layout.timeline + step, 0, state_glyph(state), style)
-    }
+    frame.put(1, 0, "{number}", state_style(replay.state_of(story), is_reversed: true))
+    frame.put(3, 0, opening, styles.plain)
+    frame.put(layout.ending, 0, ending, ending_style)
+    draw_timeline(edit frame, layout.timeline, layout.cells(columns), story, replay)
   })
+}
+
+// Where the tree stood, and when it first showed.
+fn opening_words(story: Story) -> Text {
+  root = story.fire.root
+  place = "{degrees(root.bearing)} {root.ridge().title}"
+  sighting = story.first_seen.map(first => "visible {time_text(first)}") else "never visible"
+  "{place.pad_end(19)} {sighting}"
+}
+
+// Who put the tree out, or else when it ran.
+fn ending_words(story: Story, is_brief: Bool) -> (Text, Style) {
+  (full, brief, time, style) = if story.rescue is some(trip) {
+    ("{trip.scout.title} got it", "{trip.scout.title}", trip.arrives(), styles.good)
+  } else {
+    ("ran at", "ran", story.fire.runs_at, styles.bad)
+  }
+
+  ("{if is_brief { brief } else { full }} {time_text(time)}", style)
+}
+
+// A cell gives the state at the end of its stretch of time, unless the cursor is on it.
+fn draw_timeline(edit frame: Frame, start: Int, cells: Int, story: Story, replay: Replay) {
+  for step in 0..cells {
+    is_cursor = step == replay.at * cells / (noon + 1)
+    state = if is_cursor { replay.state_of(story) } else { story.state((step + 1) * noon / cells) }
+    frame.put(start + step, 0, state_glyph(state), state_style(state, is_reversed: is_cursor))
+  }
 }
