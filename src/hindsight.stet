@@ -9,7 +9,7 @@ import ./panorama
 import ./picture { Cell, Picture, Rgb, rgb }
 import ./places { degrees }
 import ./replay { Replay, State, Story }
-import ./sights
+import ./sights { Position }
 import ./styles
 
 table state_color(state: State) -> Rgb {
@@ -45,22 +45,32 @@ pub fn show(replay: Replay, book: Logbook, footnote: Str) {
   })
 }
 
-// Each tree's number is painted where it stands, even if that's behind a ridge.
 fn paint(edit picture: Picture, replay: Replay) {
   daylight.paint_at(edit picture, replay.morning, replay.at, state_color(:showing))
+  numbers = paint_numbers(edit picture, replay)
+  sights.paint_scouts(edit picture, replay.morning, replay.at, numbers: numbers)
+}
+
+// Each tree's number is painted where it stands, even if that's behind a ridge. Returns where they
+// are.
+fn paint_numbers(edit picture: Picture, replay: Replay) -> List<Position> {
+  var numbers = List<Position>()
   for index, story in replay.stories {
     root = story.fire.root
-    row = picture.row_of(slope_to(root.depth, replay.morning.land.height(root)))
+    root_row = picture.row_of(slope_to(root.depth, replay.morning.land.height(root)))
 
     // It goes just under the root, unless that's so deep as to be below the picture.
-    picture.set(picture.column_of(F64(root.bearing)), min(row + 1, picture.rows - 1), Cell {
+    (column, row) = (picture.column_of(F64(root.bearing)), min(root_row + 1, picture.rows - 1))
+    picture.set(column, row, Cell {
       glyph: Char(u8('1' + index)),
       ink: rgb(0.0, 0.0, 0.0),
       paper: state_color(replay.state_of(story)),
     })
+
+    numbers.push((column, row))
   }
 
-  sights.paint_scouts(edit picture, replay.morning, replay.at)
+  numbers
 }
 
 fn legend() {

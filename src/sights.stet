@@ -7,8 +7,11 @@ import ./picture { Picture, rgb }
 const brass = rgb(255.0, 220.0, 90.0)
 const scout_blue = rgb(120.0, 230.0, 255.0)
 
-// Tints the ground that a scout would search, and puts brackets around it.
-pub fn paint_sight(edit picture: Picture, land: Land, sight: Target) {
+// A cell of the picture, by its column and its row.
+pub type Position = (Int, Int)
+
+// Tints the ground that a scout would search, and puts brackets around it. Returns where they are.
+pub fn paint_sight(edit picture: Picture, land: Land, sight: Target) -> List<Position> {
   (left, right) = searched_columns(picture, sight)
   for column in left..=right {
     for row in 0..picture.rows {
@@ -19,47 +22,62 @@ pub fn paint_sight(edit picture: Picture, land: Land, sight: Target) {
   }
 
   row = middle_row(picture, land, sight)
-  picture.stamp(max(left - 1, 0), row, '[', brass)
-  picture.stamp(min(right + 1, picture.columns - 1), row, ']', brass)
+  (opening, closing) = (max(left - 1, 0), min(right + 1, picture.columns - 1))
+  picture.stamp(opening, row, '[', brass)
+  picture.stamp(closing, row, ']', brass)
+  [(opening, row), (closing, row)]
 }
 
-// Puts a scout's initial on the ridge that they're walking to or searching. The initials make way
-// for the labels that are already in the picture, so they're painted last.
-pub fn paint_scouts(edit picture: Picture, morning: Morning, now: Int) {
-  var displaced = List<(Char, Int, Int)>()
+// Puts a scout's initial on the ridge that they're walking to or searching. An initial makes way
+// for the trees' `numbers` and for a scout who was sent earlier, and then keeps off the `brackets`
+// too.
+pub fn paint_scouts(
+  edit picture: Picture,
+  morning: Morning,
+  now: Int,
+  numbers: [Position] = [],
+  brackets: [Position] = [],
+) {
+  var taken = copy numbers, displaced = List<(Char, Position)>()
   for trip in morning.crew.trips {
     if not (trip.leaves <= now < trip.turns_back()) { continue }
-
-    // It stands to one side, so as not to cover the wisp that they were sent to.
-    (left, _) = searched_columns(picture, trip.target)
-    column = max(min(left, picture.column_of(F64(trip.target.bearing)) - 1), 0)
-    row = middle_row(picture, morning.land, trip.target)
     initial = Char(trip.scout.title[0])
-    if has_initial_or_number(picture, column, row) {
-      displaced.push((initial, column, row))
+    (column, row) = own_position(picture, morning.land, trip.target)
+    if taken.has((column, row)) {
+      displaced.push((initial, (column, row)))
     } else {
       picture.stamp(column, row, initial, scout_blue)
+      taken.push((column, row))
     }
   }
 
   // These go after the rest, so that none takes a cell that another scout has to themselves.
-  for (initial, column, row) in displaced {
-    picture.stamp(free_column(picture, column, row), row, initial, scout_blue)
+  taken.extend(brackets)
+  for (initial, (lost, row)) in displaced {
+    column = free_column(picture.columns, taken, lost, row)
+    picture.stamp(column, row, initial, scout_blue)
+    taken.push((column, row))
   }
 }
 
-fn has_initial_or_number(picture: Picture, column: Int, row: Int) -> Bool {
-  picture.cell(column, row)?.glyph is some('A'..='Z' | '1'..='9')
+// An initial stands to one side, so as not to cover the wisp that its scout was sent to.
+fn own_position(picture: Picture, land: Land, target: Target) -> Position {
+  (left, _) = searched_columns(picture, target)
+  column = max(min(left, picture.column_of(F64(target.bearing)) - 1), 0)
+  (column, middle_row(picture, land, target))
 }
 
-// The nearest column on the left with no initial, number or bracket, or else on the right.
-fn free_column(picture: Picture, lost: Int, row: Int) -> Int {
-  free = List.filled_by(picture.columns, column => column).filter(column => {
-    is_bracket = picture.cell(column, row)?.glyph is some('[' | ']')
-    not (is_bracket or has_initial_or_number(picture, column, row))
-  })
+// The nearest column on the left of the one that was lost that isn't taken, or else on its right.
+fn free_column(columns: Size, taken: [Position], lost: Int, row: Int) -> Int {
+  for column in reverse 0..lost {
+    if not taken.has((column, row)) { return column }
+  }
 
-  free.last_where(column => column < lost) else free.first() else panic("a row has room for all")
+  for column in lost + 1..columns {
+    if not taken.has((column, row)) { return column }
+  }
+
+  panic("a row has room for all")
 }
 
 // The first and last columns that are searched at every one of their bearings, so that a tree

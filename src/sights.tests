@@ -11,7 +11,7 @@ test "the sight tints the ground that a scout would search, and no other" (
   var bare = Picture.new(240, 16)
   scenery.paint(edit bare, country, :day(0))
   var painted = copy bare
-  paint_sight(edit painted, country, sight)
+  _ = paint_sight(edit painted, country, sight)
   for column in 0..240 {
     for row in 0..16 {
       if painted.cell(column, row)?.glyph is some('[' | ']') { continue }
@@ -28,7 +28,7 @@ test "whatever is drawn between the brackets is at a bearing that's searched" {
   for aimed in 0..240 {
     var canvas = Picture.new(columns, 8)
     sight = Target { bearing: aimed, ridge: :granite }
-    paint_sight(edit canvas, country, sight)
+    _ = paint_sight(edit canvas, country, sight)
     row = middle_row(canvas, country, sight)
     glyphs = List.filled_by(columns, column => canvas.cell(column, row)?.glyph)
     (some(left), some(right)) =

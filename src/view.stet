@@ -103,8 +103,8 @@ fn morning_screen(game: Game, morning: Morning) {
   heading(game, "Morning {game.round}", panels.weather(morning))
   panorama.show(morning.strikes, game.book, (edit picture) => {
     daylight.paint(edit picture, morning)
-    sights.paint_sight(edit picture, morning.land, game.sight)
-    sights.paint_scouts(edit picture, morning, morning.now)
+    brackets = sights.paint_sight(edit picture, morning.land, game.sight)
+    sights.paint_scouts(edit picture, morning, morning.now, brackets: brackets)
   })
 
   ui.column(height: :fixed(text_rows), () => {
