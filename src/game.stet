@@ -31,7 +31,8 @@ pub type Game {
   pub readonly fires: Int = 0,
   pub readonly caught: Int = 0,
   pub readonly sight: Target = Target { bearing: 120, ridge: :tamarack },
-  // What came of the player's last try to send or write, until they aim again.
+  // Why the player's last try to send or write did nothing. Aiming clears it, and so does sending,
+  // writing or the end of the morning.
   pub readonly refused: Refusal? = none,
   // What the player has written about this round's strikes.
   pub readonly book: Logbook = Logbook.new(),

@@ -64,8 +64,10 @@ fn is_behind_crest(land: Land, spot: Spot) -> Bool {
   slope_to(spot.depth, land.height(spot)) < slope_to(crest.depth, land.height(crest))
 }
 
-// A bolt's end is all that tells its ridge, so it goes by the ridges as they're drawn in its
-// column. They may stand a little higher or lower there than at the strike's own bearing.
+// A player reads a bolt's ridge from its end, so this goes by the ridges as they're drawn in its
+// column. They may stand a little higher or lower there than at the strike's own bearing. In a
+// window under 24 rows a ridge may be too thin for any row to tell it, and the view names it
+// instead.
 fn foot_row(picture: Picture, land: Land, spot: Spot) -> Int {
   column = picture.column_of(F64(spot.bearing))
   shares = List.filled_by(picture.rows, row => {

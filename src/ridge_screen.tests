@@ -3,7 +3,10 @@ import ./land { Land, Ridge, Spot }
 import ./players { Player }
 import ./screens { Screen, Window, horizon, slope, star, upright }
 
-test "the end of each bolt tells which ridge it struck" (seed: u32, window: Window) {
+test "each bolt ends in the cell that best shows its ridge, however thin that is" (
+  seed: u32,
+  window: Window,
+) {
   var player = Player.new(seed, window.size)
   country = player.land()
   while player.is_storming() {

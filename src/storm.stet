@@ -18,6 +18,9 @@ pub data Flash { strike: Strike, age: Int }
 // The beats of darkness after one bolt, and before the next.
 type Lull = Int where 8 <= it <= 18
 
+// The beats of darkness after the last bolt, before the storm has passed.
+const last_lull = 15
+
 // Each strike has a stretch of bearings to itself, so that its mark stands clear of the others.
 const stretch_count = 18
 const stretch_width = 12
@@ -68,7 +71,7 @@ pub fn Storm.is_over(self) -> Bool {
   // Every strike has been shown, and the last bolt has gone.
   claim if result { @log.size == @strike_count() and @flash() is none }
 
-  @coming.is_empty() and @bolt is none and @dark_for >= 15
+  @coming.is_empty() and @bolt is none and @dark_for >= last_lull
 }
 
 pub fn Storm.advance(edit self) {
