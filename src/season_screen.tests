@@ -1,5 +1,7 @@
 // How time passes, and how one round leads to the next.
+import extra/term_ui as ui
 import ./clock { noon }
+import ./game { Game }
 import ./players { Player, at_dawn }
 
 test "the morning's clock runs, and wisps rise" {
@@ -69,4 +71,25 @@ test "a seed keeps its fires, in later rounds too" {
   ] {
     expect trees[index].contains(place) and trees[index].contains("ran at {time}")
   }
+}
+
+test "README.md's first round plays as it's shown, however soon the clock is stopped" {
+  var player = Player { game: Game.new(9), session: ui.Session.new((80, 24)) }
+  expect player.look().contains("LIGHTNING") and player.press("\r").contains("Night 1")
+  player.go_to(:passed_storm)
+  expect player.look().contains("The storm has passed. Press n for the morning.")
+
+  // That's at once, or after ten seconds.
+  _ = player.press("n")
+  _ = player.skip(each(0, 50))
+  _ = player.press(" \t\t")
+  expect player.screen().below[1] == " Sight   277° on Tamarack Ridge, a 40 minute walk"
+
+  _ = player.press("\r ")
+  for _ in 0..80 { _ = player.wait() }
+  expect player.screen().below[2].ends_with(" Put out a smoldering tree at 277° on Tamarack Ridge!")
+
+  _ = player.press("f")
+  expect player.skip(noon).starts_with(" Three days later: 1 of 3 caught ")
+  expect player.press("n").contains("Night 2")
 }
