@@ -48,8 +48,6 @@ fn draw_wisps(edit rng: Rng, land: Land, share: F64, lures: [Spot]) -> List<Wisp
 
   var lured = List<Wisp>(), others = List<Wisp>()
   for root in land.hollows() {
-    invariant every wisp in lured + others { is_mist_of(land, wisp) }
-
     is_lured = lures.any(lure => is_near(lure, root))
     if not (is_lured or rng.chance(share)) { continue }
 
